@@ -1,0 +1,3 @@
+# faults
+
+A kernel's exception dispatcher, for simulated faults. SPEC.md says what it's for.
