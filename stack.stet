@@ -1,0 +1,67 @@
+// A thread's stack frames, with a chain that links those that have handlers.
+//
+// A frame is named by its height: the outermost is 1, and 0 stands for no frame.
+
+must only panic explicitly
+
+// The id is the caller's own, such as the address of the frame's function, and needn't be unique.
+pub data Frame { id: u64, has_handler: Bool = false, has_cleanup: Bool = false }
+
+// `outer` is the height of the handler that was next in line when this frame was entered.
+pub data Slot { frame: Frame, outer: Size }
+
+// A search follows the chain from `next_handler`, so frames without handlers cost it nothing.
+// Asking a handler moves the chain past it, and the frames that it enters are linked to what's
+// left. That's all it takes to keep a nested fault from the handlers that the outer one has been
+// through.
+pub type Stack { pub readonly slots: List<Slot> = [], pub readonly next_handler: Size = 0 }
+  claim @next_handler <= @slots.size
+  claim every index, slot in @slots { slot.outer <= index }
+
+pub fn Stack.new() -> Stack { Stack {} }
+
+pub fn Stack.height(self) -> Size { @slots.size }
+
+pub fn Stack.push(edit self, frame: Frame) {
+  @slots.push(Slot { frame, outer: @next_handler })
+  if frame.has_handler { @next_handler = @slots.size }
+}
+
+// Removes the innermost frame, which is returning normally.
+pub fn Stack.pop(edit self) -> Frame? {
+  slot = try @slots.pop()
+  @next_handler = slot.outer
+  slot.frame
+}
+
+// Returns the frame whose handler is next in line, and moves the chain past it.
+pub fn Stack.take_handler(edit self) -> Frame? {
+  if @next_handler == 0 { return none }
+  slot = @slots[@next_handler - 1]
+  @next_handler = slot.outer
+  slot.frame
+}
+
+// Puts the handler at this height next in line.
+pub fn Stack.rewind_chain(edit self, height: Size) {
+  require height <= @slots.size
+
+  @next_handler = height
+}
+
+// Removes the frames above `floor`, but stops after one that has a cleanup, and returns that one.
+// It is gone before its cleanup starts, so a fault in the cleanup can't make that run again.
+pub fn Stack.unwind(edit self, floor: Size) -> Frame? {
+  require @next_handler <= floor
+
+  for index in reverse floor..@slots.size {
+    frame = @slots[index].frame
+    if frame.has_cleanup {
+      @slots.truncate(index)
+      return frame
+    }
+  }
+
+  @slots.truncate(floor)
+  none
+}
