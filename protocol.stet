@@ -1,0 +1,54 @@
+// What the dispatcher and its caller say to each other.
+
+import ./stack { Frame }
+
+pub type Cause =
+  | bad_access
+  | illegal_instruction
+  | divide_by_zero
+  | stack_overflow
+  | breakpoint
+  | other(u32)
+
+// The dispatcher carries a fault to the handlers, and never looks inside it.
+pub data Fault { cause: Cause, address: u64 = 0 }
+
+pub type Answer =
+  | pass    // Ask the next handler.
+  | resume  // The cause is mended, so go on from the fault, with nothing unwound.
+  | accept  // Unwind to the handler's frame.
+
+pub type Outcome =
+  | resumed
+  | accepted
+  | unhandled      // Nobody took the fault, so its process ends.
+  | process_ended  // Something else ended the process first.
+
+// Where a thread goes on after an unwind. The frame is now its innermost, and there are `height`
+// frames in all.
+pub data Landing { frame: Frame, height: Size }
+
+// What the caller should do next for a thread.
+pub type Step =
+  | run                         // The dispatcher has nothing to do, so let the thread run.
+  | call_handler(Frame, Fault)  // Run the frame's handler, and then call `answer`.
+  | decided(Outcome)            // The search is over, and nothing has been unwound for it yet.
+  | call_cleanup(Frame)         // Run the frame's cleanup, and then call `finish_cleanup`.
+  | resume                      // Go on from the instruction that faulted.
+  | land(Landing)               // Go on in the frame that accepted the fault.
+  | process_ended
+
+// Why a call was refused. A refused call changes nothing.
+pub table Refusal | message: Str {
+  no_such_process | "there's no such process"
+  no_such_thread  | "there's no such thread"
+  ended           | "the thread or its process has ended"
+  stopped         | "the thread is stopped while its fault is dispatched"
+  no_frame        | "the running code has no frame of its own to leave"
+  not_called      | "the thread isn't running that kind of handler or cleanup"
+  in_use          | "the thread still has frames to leave, or faults to step through"
+}
+
+Refusal is Shown {
+  fn text(self) -> Text { @message }
+}

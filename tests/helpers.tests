@@ -1,0 +1,39 @@
+import ../faults { Answer, Fault, Frame, Kernel, ProcessId, Step, ThreadId }
+
+pub const crash = Fault { cause: :bad_access, address: 0x10 }
+
+pub fn plain(id: u64) -> Frame { Frame { id } }
+pub fn handler(id: u64) -> Frame { Frame { id, has_handler: true } }
+pub fn cleanup(id: u64) -> Frame { Frame { id, has_cleanup: true } }
+pub fn both(id: u64) -> Frame { Frame { id, has_handler: true, has_cleanup: true } }
+
+// A kernel, and the one thread that a test is mostly about.
+pub data Rig { kernel: Kernel, process: ProcessId, thread: ThreadId }
+
+pub fn Rig.new(frames: [Frame]) -> Rig {
+  var kernel = Kernel.new()
+  process = kernel.add_process()
+  thread = kernel.add_thread(process)
+  for frame in frames { kernel.enter(thread, frame) }
+  Rig { kernel, process, thread }
+}
+
+pub fn Rig.step(edit self) -> Step { @kernel.step(@thread) }
+pub fn Rig.ids(self) -> List<u64> { @kernel.frames(@thread).map(frame => frame.id) }
+
+// Each of these does one thing on the thread, and returns the step that follows.
+
+pub fn Rig.raise(edit self, fault: Fault = crash) -> Step {
+  @kernel.raise(@thread, fault)
+  @step()
+}
+
+pub fn Rig.answer(edit self, answer: Answer) -> Step {
+  @kernel.answer(@thread, answer)
+  @step()
+}
+
+pub fn Rig.finish_cleanup(edit self) -> Step {
+  @kernel.finish_cleanup(@thread)
+  @step()
+}
