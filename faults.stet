@@ -16,6 +16,7 @@ pub type Cause = protocol.Cause
 pub type Fault = protocol.Fault
 pub type Frame = stack.Frame
 pub type Landing = protocol.Landing
+pub type NestingLimit = protocol.NestingLimit
 pub type Outcome = protocol.Outcome
 pub type Refusal = protocol.Refusal
 pub type Step = protocol.Step
@@ -27,9 +28,11 @@ pub type ThreadId = Id<Member>
 pub type Process { has_ended: Bool = false }
 pub type Member { process: ProcessId, thread: Thread }
 
-pub type Kernel { processes: IdMap<Process>, threads: IdMap<Member> }
+pub type Kernel { max_nesting: NestingLimit, processes: IdMap<Process>, threads: IdMap<Member> }
 
-pub fn Kernel.new() -> Kernel { Kernel { processes: IdMap.new(), threads: IdMap.new() } }
+pub fn Kernel.new(max_nesting: NestingLimit = 4) -> Kernel {
+  Kernel { max_nesting, processes: IdMap.new(), threads: IdMap.new() }
+}
 
 pub fn Kernel.add_process(edit self) -> ProcessId { @processes.add(Process {}) }
 
@@ -43,10 +46,11 @@ pub fn Kernel.is_process_alive(self, process: ProcessId) -> Bool {
   @processes.get(process) is some(found) and not found.has_ended
 }
 
+// Adds a thread with no frames, and reserves all the memory that dispatching its faults will need.
 pub fn Kernel.add_thread(edit self, process: ProcessId) -> ThreadId fails Refusal {
   if not @processes.has(process) { fail :no_such_process }
   if not @is_process_alive(process) { fail :ended }
-  @threads.add(Member { process, thread: Thread.new() })
+  @threads.add(Member { process, thread: Thread.new(@max_nesting) })
 }
 
 // Forgets a thread that has ended, or has left all its frames. It's refused while that would lose a
@@ -54,7 +58,7 @@ pub fn Kernel.add_thread(edit self, process: ProcessId) -> ThreadId fails Refusa
 pub fn Kernel.remove_thread(edit self, thread: ThreadId) fails Refusal {
   member = @threads.get(thread) else fail :no_such_thread
   has_live_frames = member.thread.stack.height() > 0 and @is_process_alive(member.process)
-  if has_live_frames or member.thread.is_dispatching() { fail :in_use }
+  if has_live_frames or member.thread.nesting > 0 { fail :in_use }
   _ = @threads.remove(thread)
 }
 
@@ -74,7 +78,7 @@ pub fn Kernel.leave(edit self, thread: ThreadId) -> Frame fails Refusal {
   @live_thread(thread).leave()
 }
 
-// The thread faults, and is stopped. Call `step` next.
+// The thread faults, in its own code, a handler or a cleanup, and is stopped. Call `step` next.
 pub fn Kernel.raise(edit self, thread: ThreadId, fault: Fault) fails Refusal {
   @live_thread(thread).raise(fault)
 }
@@ -96,7 +100,7 @@ pub fn Kernel.step(edit self, thread: ThreadId) -> Step fails Refusal {
   if process.has_ended { return member.thread.step_in_ended_process() }
 
   step = member.thread.step()
-  if step is :decided(:unhandled) { process.has_ended = true }
+  if step is :decided(:unhandled | :too_deep) { process.has_ended = true }
   step
 }
 

@@ -2,6 +2,9 @@
 
 import ./stack { Frame }
 
+// How many faults a thread may be dispatching at once. At 1, no handler or cleanup may fault.
+pub type NestingLimit = u16 where it >= 1
+
 pub type Cause =
   | bad_access
   | illegal_instruction
@@ -22,11 +25,14 @@ pub type Outcome =
   | resumed
   | accepted
   | unhandled      // Nobody took the fault, so its process ends.
+  | too_deep       // It was nested beyond the limit, so nobody was asked, and its process ends.
+  | superseded     // A handler faulted, and that fault was accepted by someone further out.
   | process_ended  // Something else ended the process first.
 
 // Where a thread goes on after an unwind. The frame is now its innermost, and there are `height`
-// frames in all.
-pub data Landing { frame: Frame, height: Size }
+// frames in all. `nesting` counts the handlers and cleanups that are still running: any that were
+// called after those have been unwound, and mustn't answer or finish.
+pub data Landing { frame: Frame, height: Size, nesting: Size = 0 }
 
 // What the caller should do next for a thread.
 pub type Step =
@@ -46,6 +52,7 @@ pub table Refusal | message: Str {
   stopped         | "the thread is stopped while its fault is dispatched"
   no_frame        | "the running code has no frame of its own to leave"
   not_called      | "the thread isn't running that kind of handler or cleanup"
+  frames_left     | "the handler or cleanup hasn't left all the frames that it entered"
   in_use          | "the thread still has frames to leave, or faults to step through"
 }
 

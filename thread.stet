@@ -2,7 +2,7 @@
 
 must only panic explicitly
 
-import ./protocol { Answer, Fault, Landing, Outcome, Refusal, Step }
+import ./protocol { Answer, Fault, Landing, NestingLimit, Outcome, Refusal, Step }
 import ./stack { Frame, Stack }
 
 pub type Phase =
@@ -22,35 +22,69 @@ pub data Dispatch {
   first: Size,
   last: Size = 0,
 
+  // The frames above this height belong to the handler or cleanup that is running for this fault.
+  base: Size,
+
   // How many frames are kept by the unwind, once a handler has accepted.
   keep: Size = 0,
 }
 
-pub type Thread { pub readonly stack: Stack, current: Dispatch? = none }
+const vacant = Dispatch { fault: Fault { cause: :other(0) }, phase: :searching, first: 0, base: 0 }
 
-pub fn Thread.new() -> Thread { Thread { stack: Stack.new() } }
+// The first `nesting` places of the reserved stack hold the faults being dispatched, oldest first.
+// It has one place more than the limit, so that the fault that goes too deep is reported too.
+pub type Thread { pub readonly stack: Stack, reserved: List<Dispatch>, pub readonly nesting: Size }
 
-pub fn Thread.is_dispatching(self) -> Bool { @current is not none }
+pub fn Thread.new(max_nesting: NestingLimit) -> Thread {
+  Thread { stack: Stack.new(), reserved: List.filled(max_nesting + 1, vacant), nesting: 0 }
+}
+
+// The fault that was raised last.
+fn Thread.top(self) -> edit Dispatch {
+  require @nesting > 0
+
+  @reserved[@nesting - 1]
+}
+
+// Whether the thread is in its own code, a handler or a cleanup, and not stopped in the dispatcher.
+fn Thread.is_running(self) -> Bool { @nesting == 0 or @top().phase is :in_handler | :in_cleanup }
+
+// The height above which frames belong to the code that `nesting` faults have led to.
+fn Thread.base_at(self, nesting: Size) -> Size {
+  require nesting <= @nesting
+
+  if nesting == 0 { 0 } else { @reserved[nesting - 1].base }
+}
 
 pub fn Thread.enter(edit self, frame: Frame) fails Refusal {
-  if @is_dispatching() { fail :stopped }
+  if not @is_running() { fail :stopped }
   @stack.push(frame)
 }
 
 pub fn Thread.leave(edit self) -> Frame fails Refusal {
-  if @is_dispatching() { fail :stopped }
+  if not @is_running() { fail :stopped }
+  if @stack.height() <= @base_at(@nesting) { fail :no_frame }
   @stack.pop() else fail :no_frame
 }
 
 pub fn Thread.raise(edit self, fault: Fault) fails Refusal {
-  if @is_dispatching() { fail :stopped }
-  @current = Dispatch { fault, phase: :searching, first: @stack.next_handler }
+  if not @is_running() { fail :stopped }
+  is_too_deep = @nesting == @reserved.size - 1
+  @reserved[@nesting] = Dispatch {
+    fault,
+    phase: if is_too_deep { :decided(:too_deep) } else { :searching },
+    first: @stack.next_handler,
+    base: @stack.height(),
+  }
+
+  @nesting += 1
 }
 
 pub fn Thread.answer(edit self, answer: Answer) fails Refusal {
-  edit top = @current else fail :not_called
-  if top.phase is not :in_handler { fail :not_called }
+  if @nesting == 0 or @top().phase is not :in_handler { fail :not_called }
+  if @stack.height() > @top().base { fail :frames_left }
 
+  edit top = @top()
   match answer {
     :pass => top.phase = :searching
     :resume => top.phase = :decided(:resumed)
@@ -62,57 +96,91 @@ pub fn Thread.answer(edit self, answer: Answer) fails Refusal {
 }
 
 pub fn Thread.finish_cleanup(edit self) fails Refusal {
-  edit top = @current else fail :not_called
-  if top.phase is not :in_cleanup { fail :not_called }
-  top.phase = :unwinding
+  if @nesting == 0 or @top().phase is not :in_cleanup { fail :not_called }
+  if @stack.height() > @top().base { fail :frames_left }
+  @top().phase = :unwinding
 }
 
 pub fn Thread.step(edit self) -> Step {
-  edit top = @current else return :run
-  match top.phase {
+  if @nesting == 0 { return :run }
+  match @top().phase {
     :in_handler | :in_cleanup => :run
-    :searching => {
-      height = @stack.next_handler
-      frame = @stack.take_handler() else return report(edit top, :unhandled)
-      top.last = height
-      top.phase = :in_handler
-      :call_handler(frame, top.fault)
-    }
-    :decided(outcome) => report(edit top, outcome)
+    :searching => @ask_next_frame() else @report(:unhandled)
+    :decided(outcome) => @report(outcome)
     :reported(:resumed) => {
-      @stack.rewind_chain(top.first)
-      @current = none
+      @stack.rewind_chain(@top().first)
+      @nesting -= 1
       :resume
     }
-    :reported(:accepted) | :unwinding => {
-      @stack.rewind_chain(top.keep)
-      if @stack.unwind(top.keep) is some(frame) {
-        top.phase = :in_cleanup
-        return :call_cleanup(frame)
-      }
-
-      height = top.keep
-      @current = none
-      :land(Landing { frame: @stack.slots[height - 1].frame, height })
+    :reported(:accepted) | :unwinding => @unwind()
+    :reported(:superseded) => {
+      @nesting -= 1
+      @unwind()
     }
-    :reported(:unhandled | :process_ended) => @step_in_ended_process()
+    :reported(:unhandled | :too_deep | :process_ended) => @step_in_ended_process()
   }
 }
 
-// Reports a fault that hasn't been reported, and gives it up. No frame is touched.
+// Gives up the thread's faults, and reports each that hasn't been reported. No frame is touched.
 pub fn Thread.step_in_ended_process(edit self) -> Step {
-  if edit @current is some(top) {
-    match top.phase {
-      :searching | :in_handler => return report(edit top, :process_ended)
-      :decided(outcome) => return report(edit top, outcome)
-      :reported(_) | :unwinding | :in_cleanup => @current = none
+  while @nesting > 0 {
+    match @top().phase {
+      :searching | :in_handler => return @report(:process_ended)
+      :decided(outcome) => return @report(outcome)
+      :reported(_) | :unwinding | :in_cleanup => @nesting -= 1
     }
   }
 
   :process_ended
 }
 
-fn report(edit dispatch: Dispatch, outcome: Outcome) -> Step {
-  dispatch.phase = :reported(outcome)
+fn Thread.ask_next_frame(edit self) -> Step? {
+  require @nesting > 0
+
+  height = @stack.next_handler
+  frame = try @stack.take_handler()
+  edit top = @top()
+  top.last = height
+  top.phase = :in_handler
+  :call_handler(frame, top.fault)
+}
+
+fn Thread.report(edit self, outcome: Outcome) -> Step {
+  require @nesting > 0
+
+  @top().phase = :reported(outcome)
   :decided(outcome)
+}
+
+// Unwinds for the fault on top, as far as the next cleanup, the next report or the accepting frame.
+fn Thread.unwind(edit self) -> Step {
+  require @nesting > 0
+
+  // A fault in a cleanup is offered to the accepting frame, and not to the frames inside it.
+  keep = @top().keep
+  @stack.rewind_chain(keep)
+
+  loop {
+    outer_base = @base_at(@nesting - 1)
+    if @stack.unwind(max(keep, outer_base)) is some(frame) {
+      height = @stack.height()
+      edit top = @top()
+      top.base = height
+      top.phase = :in_cleanup
+      return :call_cleanup(frame)
+    }
+
+    if @nesting == 1 or keep > outer_base {
+      @nesting -= 1
+      return :land(Landing { frame: @stack.slots[keep - 1].frame, height: keep, nesting: @nesting })
+    }
+
+    // The handler or cleanup that faulted has lost all its frames and will never return, so this
+    // fault takes the place of the one that it was running for. Any sooner, and a cleanup that
+    // keeps setting itself up again would never reach the limit. Any later, and a row of cleanups
+    // that each fault once would.
+    @reserved.swap(@nesting - 1, @nesting - 2)
+    if @top().phase is :in_handler { return @report(:superseded) }
+    @nesting -= 1
+  }
 }

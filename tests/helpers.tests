@@ -1,6 +1,7 @@
-import ../faults { Answer, Fault, Frame, Kernel, ProcessId, Step, ThreadId }
+import ../faults { Answer, Fault, Frame, Kernel, NestingLimit, ProcessId, Step, ThreadId }
 
 pub const crash = Fault { cause: :bad_access, address: 0x10 }
+pub const second_crash = Fault { cause: :divide_by_zero, address: 0x20 }
 
 pub fn plain(id: u64) -> Frame { Frame { id } }
 pub fn handler(id: u64) -> Frame { Frame { id, has_handler: true } }
@@ -10,14 +11,15 @@ pub fn both(id: u64) -> Frame { Frame { id, has_handler: true, has_cleanup: true
 // A kernel, and the one thread that a test is mostly about.
 pub data Rig { kernel: Kernel, process: ProcessId, thread: ThreadId }
 
-pub fn Rig.new(frames: [Frame]) -> Rig {
-  var kernel = Kernel.new()
+pub fn Rig.new(frames: [Frame], max_nesting: NestingLimit = 4) -> Rig {
+  var kernel = Kernel.new(max_nesting)
   process = kernel.add_process()
   thread = kernel.add_thread(process)
   for frame in frames { kernel.enter(thread, frame) }
   Rig { kernel, process, thread }
 }
 
+pub fn Rig.enter(edit self, frame: Frame) { @kernel.enter(@thread, frame) }
 pub fn Rig.step(edit self) -> Step { @kernel.step(@thread) }
 pub fn Rig.ids(self) -> List<u64> { @kernel.frames(@thread).map(frame => frame.id) }
 
