@@ -9,7 +9,7 @@ must only panic explicitly
 import idmap { Id, IdMap }
 import ./protocol
 import ./stack
-import ./thread { Thread }
+import ./thread { Thread, Wait }
 
 pub type Answer = protocol.Answer
 pub type Cause = protocol.Cause
@@ -18,54 +18,88 @@ pub type Frame = stack.Frame
 pub type Landing = protocol.Landing
 pub type NestingLimit = protocol.NestingLimit
 pub type Outcome = protocol.Outcome
+pub type OutsideHandler = protocol.OutsideHandler
 pub type Refusal = protocol.Refusal
+pub type Request = protocol.Request
+pub type Role = protocol.Role
 pub type Step = protocol.Step
+pub type Timeout = protocol.Timeout
 
 // An id is never given out twice. Use it only with the Kernel that it came from.
-pub type ProcessId = Id<Process>
-pub type ThreadId = Id<Member>
+pub type ProcessId { id: Id<Process> }
+pub type ThreadId { id: Id<Thread> }
 
-pub type Process { has_ended: Bool = false }
-pub type Member { process: ProcessId, thread: Thread }
+ProcessId is Equal
+ThreadId is Equal
 
-pub type Kernel { max_nesting: NestingLimit, processes: IdMap<Process>, threads: IdMap<Member> }
+type Process {
+  has_ended: Bool = false,
+  debugger: OutsideHandler? = none,
+  handler: OutsideHandler? = none,
+}
+
+pub type Kernel {
+  max_nesting: NestingLimit,
+  processes: IdMap<Process>,
+  threads: IdMap<Thread>,
+  system_handler: OutsideHandler? = none,
+}
 
 pub fn Kernel.new(max_nesting: NestingLimit = 4) -> Kernel {
   Kernel { max_nesting, processes: IdMap.new(), threads: IdMap.new() }
 }
 
-pub fn Kernel.add_process(edit self) -> ProcessId { @processes.add(Process {}) }
+pub fn Kernel.add_process(edit self) -> ProcessId { ProcessId { id: @processes.add(Process {}) } }
 
 // Kills the process, if it hasn't ended, and forgets it. No cleanup runs. Its threads stay until
 // they're removed, so that `step` can report the faults that they were dispatching.
 pub fn Kernel.remove_process(edit self, process: ProcessId) fails Refusal {
-  if @processes.remove(process) is none { fail :no_such_process }
+  if @processes.remove(process.id) is none { fail :no_such_process }
 }
 
 pub fn Kernel.is_process_alive(self, process: ProcessId) -> Bool {
-  @processes.get(process) is some(found) and not found.has_ended
+  @processes.get(process.id) is some(found) and not found.has_ended
 }
 
 // Adds a thread with no frames, and reserves all the memory that dispatching its faults will need.
 pub fn Kernel.add_thread(edit self, process: ProcessId) -> ThreadId fails Refusal {
-  if not @processes.has(process) { fail :no_such_process }
-  if not @is_process_alive(process) { fail :ended }
-  @threads.add(Member { process, thread: Thread.new(@max_nesting) })
+  _ = @live_process(process)
+  ThreadId { id: @threads.add(Thread.new(process, @max_nesting)) }
 }
 
 // Forgets a thread that has ended, or has left all its frames. It's refused while that would lose a
 // cleanup or the report of a fault.
 pub fn Kernel.remove_thread(edit self, thread: ThreadId) fails Refusal {
-  member = @threads.get(thread) else fail :no_such_thread
-  has_live_frames = member.thread.stack.height() > 0 and @is_process_alive(member.process)
-  if has_live_frames or member.thread.nesting > 0 { fail :in_use }
-  _ = @threads.remove(thread)
+  found = @threads.get(thread.id) else fail :no_such_thread
+  has_live_frames = found.stack.height() > 0 and @is_process_alive(found.process)
+  if has_live_frames or found.nesting > 0 { fail :in_use }
+  _ = @threads.remove(thread.id)
 }
+
+pub fn Kernel.is_thread_alive(self, thread: ThreadId) -> Bool {
+  @threads.get(thread.id) is some(found)
+    and not found.has_ended
+    and @is_process_alive(found.process)
+}
+
+// Each of these three sets a handler, or removes it if given none. A request that has already been
+// sent stays with the handler that it was sent to.
+
+pub fn Kernel.set_debugger(edit self, process: ProcessId, handler: OutsideHandler?) fails Refusal {
+  @live_process(process).debugger = handler
+}
+
+pub fn Kernel.set_process_handler(edit self, process: ProcessId, handler: OutsideHandler?)
+    fails Refusal {
+  @live_process(process).handler = handler
+}
+
+pub fn Kernel.set_system_handler(edit self, handler: OutsideHandler?) { @system_handler = handler }
 
 // Returns a thread's frames, outermost first, even if its process has ended.
 pub fn Kernel.frames(self, thread: ThreadId) -> List<Frame> fails Refusal {
-  member = @threads.get(thread) else fail :no_such_thread
-  member.thread.stack.slots.map(slot => slot.frame)
+  found = @threads.get(thread.id) else fail :no_such_thread
+  found.stack.slots.map(slot => slot.frame)
 }
 
 // The thread calls a function.
@@ -93,19 +127,70 @@ pub fn Kernel.finish_cleanup(edit self, thread: ThreadId) fails Refusal {
   @live_thread(thread).finish_cleanup()
 }
 
-// Moves the thread's dispatch on, and says what to do next.
-pub fn Kernel.step(edit self, thread: ThreadId) -> Step fails Refusal {
-  edit member = @threads.get(thread) else fail :no_such_thread
-  edit process = @processes.get(member.process) else return member.thread.step_in_ended_process()
-  if process.has_ended { return member.thread.step_in_ended_process() }
+// An outside handler answers. It's refused from the deadline on, and if the server has ended,
+// whether or not `step` has noticed yet.
+pub fn Kernel.reply(edit self, request: Request, answer: Answer, now: Duration) fails Refusal {
+  is_in_time = now < request.deadline and @is_thread_alive(request.server)
+  edit thread = @live_thread(request.thread)
+  if not is_in_time or not thread.is_waiting_for(request) { fail :not_awaited }
+  thread.end_turn(request.role, answer)
+}
 
-  step = member.thread.step()
-  if step is :decided(:unhandled | :too_deep) { process.has_ended = true }
-  step
+// Moves the thread's dispatch on, and says what to do next. `now` is the time since any fixed
+// start, and mustn't go backward.
+pub fn Kernel.step(edit self, thread: ThreadId, now: Duration) -> Step fails Refusal {
+  process = @threads.get(thread.id)?.process else fail :no_such_thread
+  if not @is_process_alive(process) { return @threads.at(thread.id).step_in_ended_process() }
+
+  loop {
+    step = @threads.at(thread.id).step() else @step_outside(thread, now) else continue
+    if step is :decided(:unhandled | :too_deep) { @processes.at(process.id).has_ended = true }
+    return step
+  }
+}
+
+// Takes an outside handler's turn, and returns none if the fault has passed onward.
+fn Kernel.step_outside(edit self, thread: ThreadId, now: Duration) -> Step? {
+  match @threads.at(thread.id).phase() {
+    some(:offering(role)) => {
+      // A thread that is stopped at its fault can't answer for it, so that isn't waited for.
+      if @handler_for(@threads.at(thread.id).process, role) is some(handler)
+          and handler.server != thread
+          and @is_thread_alive(handler.server) {
+        wait = Wait { role, server: handler.server, deadline: now + handler.timeout }
+        return :send(@threads.at(thread.id).ask_outside(thread, wait))
+      }
+
+      @threads.at(thread.id).end_turn(role, :pass)
+    }
+    some(:waiting(wait)) => {
+      if now < wait.deadline and @is_thread_alive(wait.server) { return :wait(wait.deadline) }
+      @threads.at(thread.id).end_turn(wait.role, :pass)
+    }
+    else => {}
+  }
+
+  none
+}
+
+fn Kernel.handler_for(self, process: ProcessId, role: Role) -> OutsideHandler? {
+  match role {
+    :debugger => @processes.at(process.id).debugger
+    :process_handler => @processes.at(process.id).handler
+    :system_handler => @system_handler
+  }
+}
+
+fn Kernel.live_process(self, process: ProcessId) -> edit Process fails Refusal {
+  edit found = @processes.get(process.id) else fail :no_such_process
+  if found.has_ended { fail :ended }
+  found
 }
 
 fn Kernel.live_thread(self, thread: ThreadId) -> edit Thread fails Refusal {
-  edit member = @threads.get(thread) else fail :no_such_thread
-  if @processes.get(member.process)?.has_ended else true { fail :ended }
-  member.thread
+  if not @is_thread_alive(thread) {
+    fail if @threads.has(thread.id) { :ended } else { :no_such_thread }
+  }
+
+  @threads.at(thread.id)
 }

@@ -1,5 +1,6 @@
 // What the dispatcher and its caller say to each other.
 
+import ./faults { ThreadId }
 import ./stack { Frame }
 
 // How many faults a thread may be dispatching at once. At 1, no handler or cleanup may fault.
@@ -19,7 +20,24 @@ pub data Fault { cause: Cause, address: u64 = 0 }
 pub type Answer =
   | pass    // Ask the next handler.
   | resume  // The cause is mended, so go on from the fault, with nothing unwound.
-  | accept  // Unwind to the handler's frame.
+  | accept  // Unwind to the handler's frame. From outside, unwind the whole thread and end it.
+
+pub type Role = debugger | process_handler | system_handler
+pub type Timeout = Duration where it > 0s
+
+// A handler that is reached by a message. It's dead once the thread that serves it has ended.
+pub data OutsideHandler { server: ThreadId, timeout: Timeout }
+
+// The message to an outside handler, which hands it back with its answer. `number` counts the
+// thread's faults from 1, so that an answer can't be taken for that of another fault.
+pub data Request {
+  thread: ThreadId,
+  number: Size,
+  fault: Fault,
+  role: Role,
+  server: ThreadId,
+  deadline: Duration,
+}
 
 pub type Outcome =
   | resumed
@@ -36,12 +54,15 @@ pub data Landing { frame: Frame, height: Size, nesting: Size = 0 }
 
 // What the caller should do next for a thread.
 pub type Step =
-  | run                         // The dispatcher has nothing to do, so let the thread run.
+  | run  // The dispatcher has nothing to do, so let the thread run.
   | call_handler(Frame, Fault)  // Run the frame's handler, and then call `answer`.
-  | decided(Outcome)            // The search is over, and nothing has been unwound for it yet.
-  | call_cleanup(Frame)         // Run the frame's cleanup, and then call `finish_cleanup`.
-  | resume                      // Go on from the instruction that faulted.
-  | land(Landing)               // Go on in the frame that accepted the fault.
+  | send(Request)  // Deliver this to its server, and pass the answer to `reply`.
+  | wait(Duration)  // Step again after a reply, after the server ends, or at this deadline.
+  | decided(Outcome)  // The search is over, and nothing has been unwound for it yet.
+  | call_cleanup(Frame)  // Run the frame's cleanup, and then call `finish_cleanup`.
+  | resume  // Go on from the instruction that faulted.
+  | land(Landing)  // Go on in the frame that accepted the fault.
+  | thread_ended
   | process_ended
 
 // Why a call was refused. A refused call changes nothing.
@@ -53,6 +74,7 @@ pub table Refusal | message: Str {
   no_frame        | "the running code has no frame of its own to leave"
   not_called      | "the thread isn't running that kind of handler or cleanup"
   frames_left     | "the handler or cleanup hasn't left all the frames that it entered"
+  not_awaited     | "the request has been answered or given up on"
   in_use          | "the thread still has frames to leave, or faults to step through"
 }
 

@@ -2,10 +2,13 @@
 
 must only panic explicitly
 
-import ./protocol { Answer, Fault, Landing, NestingLimit, Outcome, Refusal, Step }
+import ./faults { ProcessId, ThreadId }
+import ./protocol { Answer, Fault, Landing, NestingLimit, Outcome, Refusal, Request, Role, Step }
 import ./stack { Frame, Stack }
 
 pub type Phase =
+  | offering(Role)
+  | waiting(Wait)
   | searching
   | in_handler
   | decided(Outcome)  // The caller hasn't been told yet.
@@ -13,8 +16,11 @@ pub type Phase =
   | unwinding
   | in_cleanup
 
+pub data Wait { role: Role, server: ThreadId, deadline: Duration }
+
 // The state of one fault's dispatch.
 pub data Dispatch {
+  number: Size,
   fault: Fault,
   phase: Phase,
 
@@ -25,18 +31,31 @@ pub data Dispatch {
   // The frames above this height belong to the handler or cleanup that is running for this fault.
   base: Size,
 
-  // How many frames are kept by the unwind, once a handler has accepted.
+  // How many frames are kept by the unwind, once a handler has accepted. None, if it's outside.
   keep: Size = 0,
 }
 
-const vacant = Dispatch { fault: Fault { cause: :other(0) }, phase: :searching, first: 0, base: 0 }
+const vacant = Dispatch {
+  number: 0,
+  fault: Fault { cause: :other(0) },
+  phase: :searching,
+  first: 0,
+  base: 0,
+}
 
 // The first `nesting` places of the reserved stack hold the faults being dispatched, oldest first.
 // It has one place more than the limit, so that the fault that goes too deep is reported too.
-pub type Thread { pub readonly stack: Stack, reserved: List<Dispatch>, pub readonly nesting: Size }
+pub type Thread {
+  pub readonly process: ProcessId,
+  pub readonly stack: Stack,
+  reserved: List<Dispatch>,
+  pub readonly nesting: Size = 0,
+  fault_count: Size = 0,
+  pub readonly has_ended: Bool = false,
+}
 
-pub fn Thread.new(max_nesting: NestingLimit) -> Thread {
-  Thread { stack: Stack.new(), reserved: List.filled(max_nesting + 1, vacant), nesting: 0 }
+pub fn Thread.new(process: ProcessId, max_nesting: NestingLimit) -> Thread {
+  Thread { process, stack: Stack.new(), reserved: List.filled(max_nesting + 1, vacant) }
 }
 
 // The fault that was raised last.
@@ -70,9 +89,11 @@ pub fn Thread.leave(edit self) -> Frame fails Refusal {
 pub fn Thread.raise(edit self, fault: Fault) fails Refusal {
   if not @is_running() { fail :stopped }
   is_too_deep = @nesting == @reserved.size - 1
+  @fault_count += 1
   @reserved[@nesting] = Dispatch {
+    number: @fault_count,
     fault,
-    phase: if is_too_deep { :decided(:too_deep) } else { :searching },
+    phase: if is_too_deep { :decided(:too_deep) } else { :offering(:debugger) },
     first: @stack.next_handler,
     base: @stack.height(),
   }
@@ -101,11 +122,61 @@ pub fn Thread.finish_cleanup(edit self) fails Refusal {
   @top().phase = :unwinding
 }
 
-pub fn Thread.step(edit self) -> Step {
-  if @nesting == 0 { return :run }
+// The phase of the fault that was raised last.
+pub fn Thread.phase(self) -> Phase? {
+  if @nesting == 0 { none } else { @top().phase }
+}
+
+// Starts to wait for an outside handler, and returns the message for it. `id` is this thread's.
+pub fn Thread.ask_outside(edit self, id: ThreadId, wait: Wait) -> Request {
+  require @nesting > 0
+
+  @top().phase = :waiting(wait)
+  @top().request(id, wait)
+}
+
+pub fn Thread.is_waiting_for(self, request: Request) -> Bool {
+  @phase() is some(:waiting(wait)) and @top().request(request.thread, wait) == request
+}
+
+fn Dispatch.request(self, thread: ThreadId, wait: Wait) -> Request {
+  Request {
+    thread,
+    number: @number,
+    fault: @fault,
+    role: wait.role,
+    server: wait.server,
+    deadline: wait.deadline,
+  }
+}
+
+// Ends an outside handler's turn. One that is absent, dead or silent counts as passing.
+pub fn Thread.end_turn(edit self, role: Role, answer: Answer) {
+  require @nesting > 0
+
+  @top().phase = phase_after(role, answer)
+}
+
+// This is the order of the chain. The frames come after the debugger, and lead to the process
+// handler.
+table phase_after(role: Role, answer: Answer) -> Phase {
+  _                | :resume => :decided(:resumed)
+  _                | :accept => :decided(:accepted)
+  :debugger        | :pass   => :searching
+  :process_handler | :pass   => :offering(:system_handler)
+  :system_handler  | :pass   => :decided(:unhandled)
+}
+
+// Takes the next step, or returns none if it's an outside handler's turn.
+pub fn Thread.step(edit self) -> Step? {
+  if @nesting == 0 {
+    return if @has_ended { :thread_ended } else { :run }
+  }
+
   match @top().phase {
+    :offering(_) | :waiting(_) => none
     :in_handler | :in_cleanup => :run
-    :searching => @ask_next_frame() else @report(:unhandled)
+    :searching => @ask_next_frame()
     :decided(outcome) => @report(outcome)
     :reported(:resumed) => {
       @stack.rewind_chain(@top().first)
@@ -125,7 +196,7 @@ pub fn Thread.step(edit self) -> Step {
 pub fn Thread.step_in_ended_process(edit self) -> Step {
   while @nesting > 0 {
     match @top().phase {
-      :searching | :in_handler => return @report(:process_ended)
+      :offering(_) | :waiting(_) | :searching | :in_handler => return @report(:process_ended)
       :decided(outcome) => return @report(outcome)
       :reported(_) | :unwinding | :in_cleanup => @nesting -= 1
     }
@@ -138,7 +209,11 @@ fn Thread.ask_next_frame(edit self) -> Step? {
   require @nesting > 0
 
   height = @stack.next_handler
-  frame = try @stack.take_handler()
+  frame = @stack.take_handler() else {
+    @top().phase = :offering(:process_handler)
+    return none
+  }
+
   edit top = @top()
   top.last = height
   top.phase = :in_handler
@@ -170,7 +245,13 @@ fn Thread.unwind(edit self) -> Step {
       return :call_cleanup(frame)
     }
 
-    if @nesting == 1 or keep > outer_base {
+    if @nesting == 1 and keep == 0 {
+      @nesting = 0
+      @has_ended = true
+      return :thread_ended
+    }
+
+    if keep > outer_base {
       @nesting -= 1
       return :land(Landing { frame: @stack.slots[keep - 1].frame, height: keep, nesting: @nesting })
     }

@@ -41,7 +41,7 @@ test "a fault that nobody takes ends its process, with no frame unwound" {
   _ = rig.raise()
   expect rig.answer(:pass) == :decided(:unhandled)
   expect rig.step() == :process_ended and rig.ids() == [1, 2]
-  expect rig.kernel.step(sibling) == :process_ended and rig.kernel.step(stranger) == :run
+  expect rig.kernel.step(sibling, 0s) == :process_ended and rig.kernel.step(stranger, 0s) == :run
   expect rig.kernel.enter(sibling, plain(1)) fails :ended
   expect rig.kernel.add_thread(rig.process) fails :ended
 }

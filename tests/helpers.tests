@@ -1,4 +1,7 @@
-import ../faults { Answer, Fault, Frame, Kernel, NestingLimit, ProcessId, Step, ThreadId }
+import ../faults {
+  Answer, Fault, Frame, Kernel, NestingLimit, OutsideHandler, ProcessId, Request, Role, Step,
+  ThreadId,
+}
 
 pub const crash = Fault { cause: :bad_access, address: 0x10 }
 pub const second_crash = Fault { cause: :divide_by_zero, address: 0x20 }
@@ -9,7 +12,7 @@ pub fn cleanup(id: u64) -> Frame { Frame { id, has_cleanup: true } }
 pub fn both(id: u64) -> Frame { Frame { id, has_handler: true, has_cleanup: true } }
 
 // A kernel, and the one thread that a test is mostly about.
-pub data Rig { kernel: Kernel, process: ProcessId, thread: ThreadId }
+pub data Rig { kernel: Kernel, process: ProcessId, thread: ThreadId, now: Duration = 0s }
 
 pub fn Rig.new(frames: [Frame], max_nesting: NestingLimit = 4) -> Rig {
   var kernel = Kernel.new(max_nesting)
@@ -20,8 +23,26 @@ pub fn Rig.new(frames: [Frame], max_nesting: NestingLimit = 4) -> Rig {
 }
 
 pub fn Rig.enter(edit self, frame: Frame) { @kernel.enter(@thread, frame) }
-pub fn Rig.step(edit self) -> Step { @kernel.step(@thread) }
+pub fn Rig.step(edit self) -> Step { @kernel.step(@thread, @now) }
 pub fn Rig.ids(self) -> List<u64> { @kernel.frames(@thread).map(frame => frame.id) }
+
+// Sets an outside handler that has a second to answer, and returns the new process that serves it.
+pub fn Rig.attach(edit self, role: Role) -> ProcessId {
+  process = @kernel.add_process()
+  outside = OutsideHandler { server: @kernel.add_thread(process), timeout: 1s }
+  match role {
+    :debugger => @kernel.set_debugger(@process, outside)
+    :process_handler => @kernel.set_process_handler(@process, outside)
+    :system_handler => @kernel.set_system_handler(outside)
+  }
+
+  process
+}
+
+pub fn sent(step: Step) -> Request {
+  :send(request) = step else panic("the step isn't a request")
+  request
+}
 
 // Each of these does one thing on the thread, and returns the step that follows.
 
@@ -32,6 +53,11 @@ pub fn Rig.raise(edit self, fault: Fault = crash) -> Step {
 
 pub fn Rig.answer(edit self, answer: Answer) -> Step {
   @kernel.answer(@thread, answer)
+  @step()
+}
+
+pub fn Rig.reply(edit self, request: Request, answer: Answer) -> Step {
+  @kernel.reply(request, answer, @now)
   @step()
 }
 

@@ -100,6 +100,6 @@ test "nesting beyond the limit ends the faulting process, and no other" {
   for _ in 0..limit { expect rig.step() == :decided(:process_ended) }
   expect rig.step() == :process_ended and rig.ids() == frames
 
-  expect rig.kernel.step(stranger) == :call_handler(handler(7), crash)
+  expect rig.kernel.step(stranger, 0s) == :call_handler(handler(7), crash)
   rig.kernel.enter(stranger, plain(8))
 }
