@@ -8,18 +8,23 @@ must only panic explicitly
 
 import idmap { Id, IdMap }
 import ./protocol
+import ./record
 import ./stack
-import ./thread { Thread, Wait }
+import ./thread { Thread, Turn, Wait }
 
 pub type Answer = protocol.Answer
 pub type Cause = protocol.Cause
+pub type Entry = record.Entry
 pub type Fault = protocol.Fault
 pub type Frame = stack.Frame
 pub type Landing = protocol.Landing
 pub type NestingLimit = protocol.NestingLimit
 pub type Outcome = protocol.Outcome
 pub type OutsideHandler = protocol.OutsideHandler
+pub type Party = record.Party
+pub type Record = record.Record
 pub type Refusal = protocol.Refusal
+pub type Reply = record.Reply
 pub type Request = protocol.Request
 pub type Role = protocol.Role
 pub type Step = protocol.Step
@@ -133,7 +138,7 @@ pub fn Kernel.reply(edit self, request: Request, answer: Answer, now: Duration) 
   is_in_time = now < request.deadline and @is_thread_alive(request.server)
   edit thread = @live_thread(request.thread)
   if not is_in_time or not thread.is_waiting_for(request) { fail :not_awaited }
-  thread.end_turn(request.role, answer)
+  thread.end_turn(request.role, Turn { server: request.server, reply: :answered(answer) })
 }
 
 // Moves the thread's dispatch on, and says what to do next. `now` is the time since any fixed
@@ -149,27 +154,44 @@ pub fn Kernel.step(edit self, thread: ThreadId, now: Duration) -> Step fails Ref
   }
 }
 
+// Returns the record of a fault. Call it when `step` says `:decided`, and before the thread's next
+// step. It's a call of its own because it allocates, which dispatch never does.
+pub fn Kernel.record(self, thread: ThreadId) -> Record fails Refusal {
+  found = @threads.get(thread.id) else fail :no_such_thread
+  found.record()
+}
+
 // Takes an outside handler's turn, and returns none if the fault has passed onward.
 fn Kernel.step_outside(edit self, thread: ThreadId, now: Duration) -> Step? {
   match @threads.at(thread.id).phase() {
-    some(:offering(role)) => {
-      // A thread that is stopped at its fault can't answer for it, so that isn't waited for.
-      if @handler_for(@threads.at(thread.id).process, role) is some(handler)
-          and handler.server != thread
-          and @is_thread_alive(handler.server) {
-        wait = Wait { role, server: handler.server, deadline: now + handler.timeout }
-        return :send(@threads.at(thread.id).ask_outside(thread, wait))
-      }
+    some(:offering(role)) => @offer(thread, role, now)
+    some(:waiting(wait)) => @check_wait(thread, wait, now)
+    else => none
+  }
+}
 
-      @threads.at(thread.id).end_turn(role, :pass)
-    }
-    some(:waiting(wait)) => {
-      if now < wait.deadline and @is_thread_alive(wait.server) { return :wait(wait.deadline) }
-      @threads.at(thread.id).end_turn(wait.role, :pass)
-    }
-    else => {}
+fn Kernel.offer(edit self, thread: ThreadId, role: Role, now: Duration) -> Step? {
+  OutsideHandler { server, timeout } = @handler_for(@threads.at(thread.id).process, role) else {
+    @threads.at(thread.id).end_turn(role, none)
+    return none
   }
 
+  if server != thread and @is_thread_alive(server) {
+    wait = Wait { role, server, deadline: now + timeout }
+    return :send(@threads.at(thread.id).ask_outside(thread, wait))
+  }
+
+  reply: Reply = if server == thread { :own_fault } else { :died }
+  @threads.at(thread.id).end_turn(role, Turn { server, reply })
+  none
+}
+
+fn Kernel.check_wait(edit self, thread: ThreadId, wait: Wait, now: Duration) -> Step? {
+  is_alive = @is_thread_alive(wait.server)
+  if is_alive and now < wait.deadline { return :wait(wait.deadline) }
+
+  reply: Reply = if is_alive { :timed_out } else { :died }
+  @threads.at(thread.id).end_turn(wait.role, Turn { server: wait.server, reply })
   none
 }
 

@@ -58,7 +58,7 @@ pub type Step =
   | call_handler(Frame, Fault)  // Run the frame's handler, and then call `answer`.
   | send(Request)  // Deliver this to its server, and pass the answer to `reply`.
   | wait(Duration)  // Step again after a reply, after the server ends, or at this deadline.
-  | decided(Outcome)  // The search is over, and nothing has been unwound for it yet.
+  | decided(Outcome)  // The search is over, with nothing unwound for it yet. Call `record`.
   | call_cleanup(Frame)  // Run the frame's cleanup, and then call `finish_cleanup`.
   | resume  // Go on from the instruction that faulted.
   | land(Landing)  // Go on in the frame that accepted the fault.
@@ -75,6 +75,7 @@ pub table Refusal | message: Str {
   not_called      | "the thread isn't running that kind of handler or cleanup"
   frames_left     | "the handler or cleanup hasn't left all the frames that it entered"
   not_awaited     | "the request has been answered or given up on"
+  no_record       | "the thread's last step didn't decide a fault"
   in_use          | "the thread still has frames to leave, or faults to step through"
 }
 

@@ -42,6 +42,20 @@ pub fn Stack.take_handler(edit self) -> Frame? {
   slot.frame
 }
 
+// Returns the frames that the chain passes through, from the height `first` down to `last`.
+pub fn Stack.handlers_between(self, first: Size, last: Size) -> List<Frame> {
+  require first <= @slots.size and last > 0
+
+  var frames = List<Frame>(), height = first
+  while height >= last {
+    slot = @slots[height - 1]
+    frames.push(slot.frame)
+    height = slot.outer
+  }
+
+  frames
+}
+
 // Puts the handler at this height next in line.
 pub fn Stack.rewind_chain(edit self, height: Size) {
   require height <= @slots.size

@@ -4,6 +4,7 @@ must only panic explicitly
 
 import ./faults { ProcessId, ThreadId }
 import ./protocol { Answer, Fault, Landing, NestingLimit, Outcome, Refusal, Request, Role, Step }
+import ./record { Entry, Record, Reply }
 import ./stack { Frame, Stack }
 
 pub type Phase =
@@ -18,15 +19,24 @@ pub type Phase =
 
 pub data Wait { role: Role, server: ThreadId, deadline: Duration }
 
-// The state of one fault's dispatch.
+// How an outside handler's turn went.
+pub data Turn { server: ThreadId, reply: Reply }
+
+// The state of one fault's dispatch. Its size is fixed, however many frames are asked: no frame is
+// unwound before the fault is reported, so the record can read them off the chain.
 pub data Dispatch {
   number: Size,
+  during: Size? = none,
   fault: Fault,
   phase: Phase,
 
   // The heights of the handler that was next in line at the fault, and of the last one asked.
   first: Size,
   last: Size = 0,
+
+  // The reply of the last frame that was asked. Those before it all passed.
+  last_reply: Reply = :interrupted,
+  turns: [Turn?; 3] = [none; 3],
 
   // The frames above this height belong to the handler or cleanup that is running for this fault.
   base: Size,
@@ -92,6 +102,7 @@ pub fn Thread.raise(edit self, fault: Fault) fails Refusal {
   @fault_count += 1
   @reserved[@nesting] = Dispatch {
     number: @fault_count,
+    during: if @nesting == 0 { none } else { @top().number },
     fault,
     phase: if is_too_deep { :decided(:too_deep) } else { :offering(:debugger) },
     first: @stack.next_handler,
@@ -106,6 +117,7 @@ pub fn Thread.answer(edit self, answer: Answer) fails Refusal {
   if @stack.height() > @top().base { fail :frames_left }
 
   edit top = @top()
+  top.last_reply = :answered(answer)
   match answer {
     :pass => top.phase = :searching
     :resume => top.phase = :decided(:resumed)
@@ -131,8 +143,10 @@ pub fn Thread.phase(self) -> Phase? {
 pub fn Thread.ask_outside(edit self, id: ThreadId, wait: Wait) -> Request {
   require @nesting > 0
 
-  @top().phase = :waiting(wait)
-  @top().request(id, wait)
+  edit top = @top()
+  top.turns[Int(wait.role)] = Turn { server: wait.server, reply: :interrupted }
+  top.phase = :waiting(wait)
+  top.request(id, wait)
 }
 
 pub fn Thread.is_waiting_for(self, request: Request) -> Bool {
@@ -150,11 +164,13 @@ fn Dispatch.request(self, thread: ThreadId, wait: Wait) -> Request {
   }
 }
 
-// Ends an outside handler's turn. One that is absent, dead or silent counts as passing.
-pub fn Thread.end_turn(edit self, role: Role, answer: Answer) {
+// Ends an outside handler's turn, which is none if no handler is set. No answer counts as a pass.
+pub fn Thread.end_turn(edit self, role: Role, turn: Turn?) {
   require @nesting > 0
 
-  @top().phase = phase_after(role, answer)
+  edit top = @top()
+  top.turns[Int(role)] = turn
+  top.phase = phase_after(role, if turn?.reply is some(:answered(answer)) { answer } else { :pass })
 }
 
 // This is the order of the chain. The frames come after the debugger, and lead to the process
@@ -205,6 +221,31 @@ pub fn Thread.step_in_ended_process(edit self) -> Step {
   :process_ended
 }
 
+// Returns the record of the fault that the last step decided.
+pub fn Thread.record(self) -> Record fails Refusal {
+  some(:reported(outcome)) = @phase() else fail :no_record
+  top = @top()
+  var entries = List<Entry>()
+  top.add_turn(edit entries, :debugger)
+  if top.last > 0 {
+    frames = @stack.handlers_between(top.first, top.last)
+    for index, frame in frames {
+      reply: Reply = if index == frames.size - 1 { top.last_reply } else { :answered(:pass) }
+      entries.push(Entry { party: :frame(frame), reply })
+    }
+  }
+
+  top.add_turn(edit entries, :process_handler)
+  top.add_turn(edit entries, :system_handler)
+  Record { number: top.number, during: top.during, fault: top.fault, entries, outcome }
+}
+
+fn Dispatch.add_turn(self, edit entries: List<Entry>, role: Role) {
+  if @turns[Int(role)] is some(turn) {
+    entries.push(Entry { party: :outside(role, turn.server), reply: turn.reply })
+  }
+}
+
 fn Thread.ask_next_frame(edit self) -> Step? {
   require @nesting > 0
 
@@ -216,6 +257,7 @@ fn Thread.ask_next_frame(edit self) -> Step? {
 
   edit top = @top()
   top.last = height
+  top.last_reply = :interrupted
   top.phase = :in_handler
   :call_handler(frame, top.fault)
 }
