@@ -1,0 +1,264 @@
+// A slow, plain dispatcher, written from SPEC.md and NOTES.md. It shares only types with the real
+// one. It has no heights and no chain: each fault copies a list of who is left to ask, and writes
+// its record as it goes. It needs every frame to have its own id.
+
+import ../faults {
+  Answer, Entry, Fault, Frame, Landing, Outcome, OutsideHandler, ProcessId, Record, Refusal, Reply,
+  Request, Role, Step, ThreadId,
+}
+
+type Candidate = frame(Frame) | outside(Role)
+type Doing = searching | waiting(Request) | in_handler | in_cleanup | reporting | acting
+
+type ModelFault {
+  record: Record,
+  doing: Doing,
+  to_ask: List<Candidate>,
+  target: Frame? = none,
+  own_frames: List<Frame> = [],  // Those that its running handler or cleanup has entered.
+}
+
+type ModelThread {
+  process: ProcessId,
+  frames: List<Frame> = [],
+  faults: List<ModelFault> = [],
+  raised: Size = 0,
+  has_ended: Bool = false,
+}
+
+pub data Model {
+  max_nesting: Int,
+  live: List<ProcessId> = [],
+  threads: Map<ThreadId, ModelThread> = Map(),
+  handlers: Map<(ProcessId?, Role), OutsideHandler?> = Map(),
+}
+
+pub fn Model.add_thread(edit self, id: ThreadId, process: ProcessId) {
+  @threads[id] = ModelThread { process }
+}
+
+pub fn Model.kill(edit self, process: ProcessId) { @live.retain(other => other != process) }
+
+pub fn Model.is_alive(self, id: ThreadId) -> Bool {
+  @threads.get(id) is some(thread) and not thread.has_ended and @live.has(thread.process)
+}
+
+pub fn Model.frames(self, id: ThreadId) -> List<Frame> { @threads[id].all_frames() }
+
+pub fn Model.record(self, id: ThreadId) -> Record { @threads[id].top().record }
+
+pub fn Model.enter(edit self, id: ThreadId, frame: Frame) {
+  @check_running(id)
+  edit thread = @threads[id]
+  thread.frames_of(thread.faults.size).push(frame)
+}
+
+pub fn Model.leave(edit self, id: ThreadId) -> Frame {
+  @check_running(id)
+  edit thread = @threads[id]
+  thread.frames_of(thread.faults.size).pop() else fail Refusal.no_frame
+}
+
+pub fn Model.raise(edit self, id: ThreadId, fault: Fault) {
+  @check_running(id)
+  edit thread = @threads[id]
+  var to_ask: List<Candidate> = [:outside(:debugger)]
+  for frame in reverse thread.frames_of(thread.faults.size) {
+    if frame.has_handler { to_ask.push(:frame(frame)) }
+  }
+
+  if thread.faults.last() is some(outer) {
+    if outer.target is some(frame) { to_ask.push(:frame(frame)) }
+    if outer.doing is :in_handler or outer.target is not none {
+      to_ask.append(outer.to_ask.filter(candidate => candidate is :frame(_)))
+    }
+  }
+
+  to_ask.append([:outside(:process_handler), :outside(:system_handler)])
+  thread.raised += 1
+  during = thread.faults.last()?.record.number
+  record = Record { number: thread.raised, during, fault, entries: [], outcome: :process_ended }
+  thread.faults.push(ModelFault { record, doing: :searching, to_ask })
+  if thread.faults.size > @max_nesting { thread.top().decide(:too_deep) }
+}
+
+pub fn Model.answer(edit self, id: ThreadId, answer: Answer) {
+  @check_returning(id, :in_handler)
+  @threads[id].top().hear(:answered(answer))
+}
+
+pub fn Model.finish_cleanup(edit self, id: ThreadId) {
+  @check_returning(id, :in_cleanup)
+  @threads[id].top().doing = :acting
+}
+
+pub fn Model.reply(edit self, request: Request, answer: Answer, now: Duration) {
+  @check_alive(request.thread)
+  is_awaited = @threads[request.thread].faults.last()?.doing == some(Doing.waiting(request))
+  if not is_awaited or now >= request.deadline or not @is_alive(request.server) {
+    fail Refusal.not_awaited
+  }
+
+  @threads[request.thread].top().hear(:answered(answer))
+}
+
+pub fn Model.step(edit self, id: ThreadId, now: Duration) -> Step {
+  loop {
+    if @try_step(id, now) is some(step) { return step }
+  }
+}
+
+// Makes one small move, and returns the step if the caller has a part in it.
+fn Model.try_step(edit self, id: ThreadId, now: Duration) -> Step? {
+  before = copy self
+  edit thread = @threads[id]
+  if not before.live.has(thread.process) { return thread.give_up() }
+  if thread.has_ended { return :thread_ended }
+  if thread.faults.is_empty() { return :run }
+
+  match thread.top().doing {
+    :in_handler | :in_cleanup => return :run
+    :searching => return thread.top().ask_next(before, id, now)
+    :waiting(request) => {
+      is_alive = before.is_alive(request.server)
+      if is_alive and now < request.deadline { return :wait(request.deadline) }
+      thread.top().hear(if is_alive { :timed_out } else { :died })
+      return none
+    }
+    :acting => return thread.act()
+    :reporting => thread.top().doing = :acting
+  }
+
+  outcome = thread.top().record.outcome
+  if outcome is :unhandled | :too_deep { @kill(before.threads[id].process) }
+  :decided(outcome)
+}
+
+fn ModelFault.ask_next(edit self, model: Model, id: ThreadId, now: Duration) -> Step? {
+  if @to_ask.is_empty() {
+    @decide(:unhandled)
+    return none
+  }
+
+  match @to_ask.remove(0) {
+    :frame(frame) => {
+      @record.entries.push(Entry { party: :frame(frame), reply: :interrupted })
+      @doing = :in_handler
+      :call_handler(frame, @record.fault)
+    }
+    :outside(role) => {
+      owner: ProcessId? = if role is :system_handler { none } else { model.threads[id].process }
+      some(some(OutsideHandler { server, timeout })) =
+        model.handlers.get((owner, role)) else return none
+      @record.entries.push(Entry { party: :outside(role, server), reply: :interrupted })
+      if server == id or not model.is_alive(server) {
+        @hear(if server == id { :own_fault } else { :died })
+        return none
+      }
+
+      request = Request {
+        thread: id,
+        number: @record.number,
+        fault: @record.fault,
+        role,
+        server,
+        deadline: now + timeout,
+      }
+
+      @doing = :waiting(request)
+      :send(request)
+    }
+  }
+}
+
+fn ModelFault.hear(edit self, reply: Reply) {
+  last = @record.entries.size - 1
+  @record.entries[last].reply = reply
+  @doing = :searching
+  if reply is :answered(:resume) { @decide(:resumed) }
+  if reply is :answered(:accept) {
+    @decide(:accepted)
+    if @record.entries[last].party is :frame(frame) { @target = frame }
+  }
+}
+
+fn ModelFault.decide(edit self, outcome: Outcome) {
+  @record.outcome = outcome
+  @doing = :reporting
+}
+
+// Acts on a fault that has been reported.
+fn ModelThread.act(edit self) -> Step? {
+  outcome = @top().record.outcome
+  target = @top().target
+  outer = @faults.size - 1
+  if outcome is :resumed | :superseded {
+    _ = @faults.pop()
+    return if outcome is :resumed { :resume } else { none }
+  }
+
+  if target is some(frame) and @frames_of(outer).last() == frame {
+    _ = @faults.pop()
+    return :land(Landing { frame, height: @all_frames().size, nesting: outer })
+  }
+
+  if @frames_of(outer).pop() is some(frame) {
+    if not frame.has_cleanup { return none }
+    @top().doing = :in_cleanup
+    return :call_cleanup(frame)
+  }
+
+  if outer == 0 {
+    @faults = []
+    @has_ended = true
+    return none
+  }
+
+  var overtaken = @faults.remove(outer - 1)
+  if overtaken.doing is :in_handler {
+    overtaken.decide(:superseded)
+    @faults.push(overtaken)
+  }
+
+  none
+}
+
+fn ModelThread.give_up(edit self) -> Step? {
+  if @faults.is_empty() { return :process_ended }
+  if @top().doing is not :acting | :in_cleanup {
+    @top().doing = :acting
+    return :decided(@top().record.outcome)
+  }
+
+  lost = try @faults.pop()
+  @frames_of(@faults.size).extend(lost.own_frames)
+  none
+}
+
+fn ModelThread.top(self) -> edit ModelFault { @faults[@faults.size - 1] }
+
+fn ModelThread.frames_of(self, nesting: Int) -> edit List<Frame> {
+  if nesting == 0 { @frames } else { @faults[nesting - 1].own_frames }
+}
+
+fn ModelThread.all_frames(self) -> List<Frame> {
+  @frames + @faults.flat_map(fault => fault.own_frames)
+}
+
+fn Model.check_alive(self, id: ThreadId) {
+  if not @threads.has(id) { fail Refusal.no_such_thread }
+  if not @is_alive(id) { fail Refusal.ended }
+}
+
+fn Model.check_running(self, id: ThreadId) {
+  @check_alive(id)
+  if @threads[id].faults.last() is some(top) and top.doing is not :in_handler | :in_cleanup {
+    fail Refusal.stopped
+  }
+}
+
+fn Model.check_returning(self, id: ThreadId, doing: Doing) {
+  @check_alive(id)
+  if @threads[id].faults.last()?.doing != some(doing) { fail Refusal.not_called }
+  if not @threads[id].top().own_frames.is_empty() { fail Refusal.frames_left }
+}
