@@ -174,11 +174,13 @@ fn ModelFault.ask_next(edit self, model: Model, id: ThreadId, now: Duration) -> 
 fn ModelFault.hear(edit self, reply: Reply) {
   last = @record.entries.size - 1
   @record.entries[last].reply = reply
-  @doing = :searching
-  if reply is :answered(:resume) { @decide(:resumed) }
-  if reply is :answered(:accept) {
-    @decide(:accepted)
-    if @record.entries[last].party is :frame(frame) { @target = frame }
+  match reply {
+    :answered(:resume) => @decide(:resumed)
+    :answered(:accept) => {
+      @decide(:accepted)
+      if @record.entries[last].party is :frame(frame) { @target = frame }
+    }
+    else => if @to_ask.is_empty() { @decide(:unhandled) } else { @doing = :searching }
   }
 }
 

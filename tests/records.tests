@@ -71,3 +71,11 @@ test "a record names the handlers that couldn't answer" {
     == "fault 1, bad_access at 0x10: debugger died; "
       + "process_handler was the faulting thread; system_handler was interrupted; process_ended"
 }
+
+test "a fault that everyone has passed on is unhandled, even if its process is then killed" {
+  var rig = Rig([])
+  _ = rig.attach(:system_handler)
+  rig.kernel.reply(sent(rig.raise()), :pass, 0s)
+  rig.kernel.remove_process(rig.process)
+  expect rig.step() == :decided(:unhandled)
+}
