@@ -1,0 +1,85 @@
+// A screen reader whose third-party voices go wrong in four ways, and which goes on speaking.
+
+import faults { Answer, Fault, Frame, Kernel, OutsideHandler, ProcessId, Request, ThreadId }
+
+// The reader calls a voice, which calls its synthesizer. Each voice holds the sound device.
+const reader = Frame { id: 1, has_handler: true }
+const voice = Frame { id: 2, has_handler: true, has_cleanup: true }
+const synthesizer = Frame { id: 3, has_cleanup: true }
+
+const crash = Fault { cause: :bad_access, address: 0xdead }
+
+type Flaw = crashes | faults_in_cleanup | faults_without_end
+
+// The simulated machine. A kernel would have its scheduler and its clock here.
+type Machine { kernel: Kernel, now: Duration = 0s }
+
+fn main() {
+  var machine = Machine { kernel: Kernel.new() }
+  screen_reader = machine.kernel.add_process()
+  speech = machine.kernel.add_thread(screen_reader)
+  machine.kernel.enter(speech, reader)
+
+  Console.print("A voice crashes on the speech thread.")
+  machine.speak(speech, :crashes)
+
+  Console.print("\nA voice crashes, and so does its cleanup.")
+  machine.speak(speech, :faults_in_cleanup)
+
+  Console.print("\nA voice crashes on a thread of its own, under a debugger that has hung.")
+  debugger = machine.add_server()
+  machine.kernel.set_debugger(screen_reader, debugger)
+  machine.kernel.set_process_handler(screen_reader, machine.add_server())
+  machine.speak(machine.kernel.add_thread(screen_reader), :crashes)
+
+  Console.print("\nA voice in a process of its own has a handler that calls the voice again.")
+  machine.speak(machine.kernel.add_thread(machine.kernel.add_process()), :faults_without_end)
+
+  if machine.kernel.is_thread_alive(speech) { Console.print("\nThe reader is still speaking.") }
+}
+
+fn Machine.add_server(edit self) -> OutsideHandler {
+  OutsideHandler { server: @kernel.add_thread(@kernel.add_process()), timeout: 200ms }
+}
+
+// Calls a voice, which faults, and does what the dispatcher says until the thread goes on or ends.
+fn Machine.speak(edit self, thread: ThreadId, flaw: Flaw) {
+  @call_voice(thread)
+  loop {
+    match @kernel.step(thread, @now) {
+      :call_handler(frame, _) => if frame == voice and flaw is :faults_without_end {
+        @call_voice(thread)
+      } else {
+        @kernel.answer(thread, if frame == reader { :accept } else { :pass })
+      }
+      :send(request) => if request.role is :process_handler {
+        @kernel.reply(request, :accept, @now)
+      }
+      :wait(deadline) => @now = deadline
+      :decided(_) => Console.print("  {@kernel.record(thread)}")
+      :call_cleanup(frame) => if frame == synthesizer and flaw is :faults_in_cleanup {
+        Console.print("  The synthesizer faults as it frees its buffers.")
+        @kernel.raise(thread, crash)
+      } else {
+        Console.print(
+          if frame == voice {
+            "  The voice gives back the sound device."
+          } else {
+            "  The synthesizer frees its buffers."
+          }
+        )
+        @kernel.finish_cleanup(thread)
+      }
+      :land(_) => return Console.print("  The reader switches to its built-in voice.")
+      :thread_ended => return Console.print("  The voice's thread ends, and its process lives on.")
+      :process_ended => return Console.print("  The voice's process ends, and no other.")
+      :run | :resume => return
+    }
+  }
+}
+
+fn Machine.call_voice(edit self, thread: ThreadId) {
+  @kernel.enter(thread, voice)
+  @kernel.enter(thread, synthesizer)
+  @kernel.raise(thread, crash)
+}
