@@ -10,7 +10,7 @@ import idmap { Id, IdMap }
 import ./protocol
 import ./record
 import ./stack
-import ./thread { Thread, Turn, Wait }
+import ./thread { Thread }
 
 pub type Answer = protocol.Answer
 pub type Cause = protocol.Cause
@@ -137,19 +137,21 @@ pub fn Kernel.finish_cleanup(edit self, thread: ThreadId) fails Refusal {
 pub fn Kernel.reply(edit self, request: Request, answer: Answer, now: Duration) fails Refusal {
   is_in_time = now < request.deadline and @is_thread_alive(request.server)
   edit thread = @live_thread(request.thread)
-  if not is_in_time or not thread.is_waiting_for(request) { fail :not_awaited }
-  thread.end_turn(request.role, Turn { server: request.server, reply: :answered(answer) })
+  if not is_in_time { fail :not_awaited }
+  thread.reply(request, answer)
 }
 
 // Moves the thread's dispatch on, and says what to do next. `now` is the time since any fixed
 // start, and mustn't go backward.
 pub fn Kernel.step(edit self, thread: ThreadId, now: Duration) -> Step fails Refusal {
   process = @threads.get(thread.id)?.process else fail :no_such_thread
-  if not @is_process_alive(process) { return @threads.at(thread.id).step_in_ended_process() }
-
   loop {
-    step = @threads.at(thread.id).step() else @step_outside(thread, now) else continue
-    if step is :decided(:unhandled | :too_deep) { @processes.at(process.id).has_ended = true }
+    step = @advance(thread, process, now) else continue
+    if step is :decided(:unhandled | :too_deep)
+        and edit @processes.get(process.id) is some(faulting) {
+      faulting.has_ended = true
+    }
+
     return step
   }
 }
@@ -161,41 +163,28 @@ pub fn Kernel.record(self, thread: ThreadId) -> Record fails Refusal {
   found.record()
 }
 
-// Takes an outside handler's turn, and returns none if the fault has passed onward.
-fn Kernel.step_outside(edit self, thread: ThreadId, now: Duration) -> Step? {
+// Makes one move, and returns none if the caller has no part in it.
+fn Kernel.advance(edit self, thread: ThreadId, process: ProcessId, now: Duration) -> Step? {
+  require @threads.has(thread.id)
+
+  if not @is_process_alive(process) { return @threads.at(thread.id).give_up() }
   match @threads.at(thread.id).phase() {
-    some(:offering(role)) => @offer(thread, role, now)
-    some(:waiting(wait)) => @check_wait(thread, wait, now)
-    else => none
+    some(:offering(role)) => {
+      handler = @handler_for(process, role)
+      is_server_alive = handler is some(found) and @is_thread_alive(found.server)
+      @threads.at(thread.id).offer(thread, role, handler, is_server_alive, now)
+    }
+    some(:waiting(wait)) => {
+      is_server_alive = @is_thread_alive(wait.server)
+      @threads.at(thread.id).check_wait(wait, is_server_alive, now)
+    }
+    else => @threads.at(thread.id).step()
   }
-}
-
-fn Kernel.offer(edit self, thread: ThreadId, role: Role, now: Duration) -> Step? {
-  OutsideHandler { server, timeout } = @handler_for(@threads.at(thread.id).process, role) else {
-    @threads.at(thread.id).end_turn(role, none)
-    return none
-  }
-
-  if server != thread and @is_thread_alive(server) {
-    wait = Wait { role, server, deadline: now + timeout }
-    return :send(@threads.at(thread.id).ask_outside(thread, wait))
-  }
-
-  reply: Reply = if server == thread { :own_fault } else { :died }
-  @threads.at(thread.id).end_turn(role, Turn { server, reply })
-  none
-}
-
-fn Kernel.check_wait(edit self, thread: ThreadId, wait: Wait, now: Duration) -> Step? {
-  is_alive = @is_thread_alive(wait.server)
-  if is_alive and now < wait.deadline { return :wait(wait.deadline) }
-
-  reply: Reply = if is_alive { :timed_out } else { :died }
-  @threads.at(thread.id).end_turn(wait.role, Turn { server: wait.server, reply })
-  none
 }
 
 fn Kernel.handler_for(self, process: ProcessId, role: Role) -> OutsideHandler? {
+  require @processes.has(process.id)
+
   match role {
     :debugger => @processes.at(process.id).debugger
     :process_handler => @processes.at(process.id).handler

@@ -28,8 +28,11 @@ pub fn Stack.push(edit self, frame: Frame) {
 }
 
 // Removes the innermost frame, which is returning normally.
-pub fn Stack.pop(edit self) -> Frame? {
-  slot = try @slots.pop()
+pub fn Stack.pop(edit self) -> Frame {
+  require @slots.size > 0
+
+  slot = @slots[@slots.size - 1]
+  @slots.truncate(@slots.size - 1)
   @next_handler = slot.outer
   slot.frame
 }

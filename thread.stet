@@ -3,7 +3,9 @@
 must only panic explicitly
 
 import ./faults { ProcessId, ThreadId }
-import ./protocol { Answer, Fault, Landing, NestingLimit, Outcome, Refusal, Request, Role, Step }
+import ./protocol {
+  Answer, Fault, Landing, NestingLimit, Outcome, OutsideHandler, Refusal, Request, Role, Step,
+}
 import ./record { Entry, Record, Reply }
 import ./stack { Frame, Stack }
 
@@ -93,7 +95,7 @@ pub fn Thread.enter(edit self, frame: Frame) fails Refusal {
 pub fn Thread.leave(edit self) -> Frame fails Refusal {
   if not @is_running() { fail :stopped }
   if @stack.height() <= @base_at(@nesting) { fail :no_frame }
-  @stack.pop() else fail :no_frame
+  @stack.pop()
 }
 
 pub fn Thread.raise(edit self, fault: Fault) fails Refusal {
@@ -139,18 +141,49 @@ pub fn Thread.phase(self) -> Phase? {
   if @nesting == 0 { none } else { @top().phase }
 }
 
-// Starts to wait for an outside handler, and returns the message for it. `id` is this thread's.
-pub fn Thread.ask_outside(edit self, id: ThreadId, wait: Wait) -> Request {
+// Offers the fault to an outside handler, and returns none if it passes onward at once. `id` is
+// this thread's own.
+pub fn Thread.offer(
+  edit self,
+  id: ThreadId,
+  role: Role,
+  handler: OutsideHandler?,
+  is_server_alive: Bool,
+  now: Duration,
+) -> Step? {
   require @nesting > 0
 
   edit top = @top()
-  top.turns[Int(wait.role)] = Turn { server: wait.server, reply: :interrupted }
+  OutsideHandler { server, timeout } = handler else {
+    top.phase = phase_after(role, :pass)
+    return none
+  }
+
+  if server == id or not is_server_alive {
+    top.end_turn(role, Turn { server, reply: if server == id { :own_fault } else { :died } })
+    return none
+  }
+
+  wait = Wait { role, server, deadline: now + timeout }
+  top.turns[Int(role)] = Turn { server, reply: :interrupted }
   top.phase = :waiting(wait)
-  top.request(id, wait)
+  :send(top.request(id, wait))
 }
 
-pub fn Thread.is_waiting_for(self, request: Request) -> Bool {
-  @phase() is some(:waiting(wait)) and @top().request(request.thread, wait) == request
+// Goes on waiting, or returns none if the handler is dead or late and the fault passes onward.
+pub fn Thread.check_wait(edit self, wait: Wait, is_server_alive: Bool, now: Duration) -> Step? {
+  require @nesting > 0
+
+  if is_server_alive and now < wait.deadline { return :wait(wait.deadline) }
+  reply: Reply = if is_server_alive { :timed_out } else { :died }
+  @top().end_turn(wait.role, Turn { server: wait.server, reply })
+  none
+}
+
+pub fn Thread.reply(edit self, request: Request, answer: Answer) fails Refusal {
+  some(:waiting(wait)) = @phase() else fail :not_awaited
+  if @top().request(request.thread, wait) != request { fail :not_awaited }
+  @top().end_turn(wait.role, Turn { server: wait.server, reply: :answered(answer) })
 }
 
 fn Dispatch.request(self, thread: ThreadId, wait: Wait) -> Request {
@@ -164,13 +197,10 @@ fn Dispatch.request(self, thread: ThreadId, wait: Wait) -> Request {
   }
 }
 
-// Ends an outside handler's turn, which is none if no handler is set. No answer counts as a pass.
-pub fn Thread.end_turn(edit self, role: Role, turn: Turn?) {
-  require @nesting > 0
-
-  edit top = @top()
-  top.turns[Int(role)] = turn
-  top.phase = phase_after(role, if turn?.reply is some(:answered(answer)) { answer } else { :pass })
+// A handler that gave no answer counts as passing.
+fn Dispatch.end_turn(edit self, role: Role, turn: Turn) {
+  @turns[Int(role)] = turn
+  @phase = phase_after(role, if turn.reply is :answered(answer) { answer } else { :pass })
 }
 
 // This is the order of the chain. The frames come after the debugger, and lead to the process
@@ -183,7 +213,8 @@ table phase_after(role: Role, answer: Answer) -> Phase {
   :system_handler  | :pass   => :decided(:unhandled)
 }
 
-// Takes the next step, or returns none if it's an outside handler's turn.
+// Makes one move, and returns none if the caller has no part in it. An outside handler's turn is
+// left to `offer` and `check_wait`.
 pub fn Thread.step(edit self) -> Step? {
   if @nesting == 0 {
     return if @has_ended { :thread_ended } else { :run }
@@ -200,25 +231,21 @@ pub fn Thread.step(edit self) -> Step? {
       :resume
     }
     :reported(:accepted) | :unwinding => @unwind()
-    :reported(:superseded) => {
-      @nesting -= 1
-      @unwind()
-    }
-    :reported(:unhandled | :too_deep | :process_ended) => @step_in_ended_process()
+    :reported(:superseded | :unhandled | :too_deep | :process_ended) => @give_up()
   }
 }
 
-// Gives up the thread's faults, and reports each that hasn't been reported. No frame is touched.
-pub fn Thread.step_in_ended_process(edit self) -> Step {
-  while @nesting > 0 {
-    match @top().phase {
-      :offering(_) | :waiting(_) | :searching | :in_handler => return @report(:process_ended)
-      :decided(outcome) => return @report(outcome)
-      :reported(_) | :unwinding | :in_cleanup => @nesting -= 1
+// Gives up the fault on top, after reporting it if that hasn't been done. No frame is touched.
+pub fn Thread.give_up(edit self) -> Step? {
+  if @nesting == 0 { return :process_ended }
+  match @top().phase {
+    :offering(_) | :waiting(_) | :searching | :in_handler => @report(:process_ended)
+    :decided(outcome) => @report(outcome)
+    :reported(_) | :unwinding | :in_cleanup => {
+      @nesting -= 1
+      none
     }
   }
-
-  :process_ended
 }
 
 // Returns the record of the fault that the last step decided.
@@ -269,41 +296,46 @@ fn Thread.report(edit self, outcome: Outcome) -> Step {
   :decided(outcome)
 }
 
-// Unwinds for the fault on top, as far as the next cleanup, the next report or the accepting frame.
-fn Thread.unwind(edit self) -> Step {
+// Unwinds for the fault on top, as far as the next cleanup, the accepting frame, or the end of the
+// handler or cleanup that faulted.
+fn Thread.unwind(edit self) -> Step? {
   require @nesting > 0
 
   // A fault in a cleanup is offered to the accepting frame, and not to the frames inside it.
   keep = @top().keep
   @stack.rewind_chain(keep)
 
-  loop {
-    outer_base = @base_at(@nesting - 1)
-    if @stack.unwind(max(keep, outer_base)) is some(frame) {
-      height = @stack.height()
-      edit top = @top()
-      top.base = height
-      top.phase = :in_cleanup
-      return :call_cleanup(frame)
-    }
-
-    if @nesting == 1 and keep == 0 {
-      @nesting = 0
-      @has_ended = true
-      return :thread_ended
-    }
-
-    if keep > outer_base {
-      @nesting -= 1
-      return :land(Landing { frame: @stack.slots[keep - 1].frame, height: keep, nesting: @nesting })
-    }
-
-    // The handler or cleanup that faulted has lost all its frames and will never return, so this
-    // fault takes the place of the one that it was running for. Any sooner, and a cleanup that
-    // keeps setting itself up again would never reach the limit. Any later, and a row of cleanups
-    // that each fault once would.
-    @reserved.swap(@nesting - 1, @nesting - 2)
-    if @top().phase is :in_handler { return @report(:superseded) }
-    @nesting -= 1
+  level = @nesting - 1
+  outer_base = @base_at(level)
+  cleanup = @stack.unwind(max(keep, outer_base))
+  @reserved[level].base = @stack.height()
+  @reserved[level].phase = :unwinding
+  if cleanup is some(frame) {
+    @reserved[level].phase = :in_cleanup
+    return :call_cleanup(frame)
   }
+
+  if keep > outer_base {
+    @nesting = level
+    return :land(Landing { frame: @stack.slots[keep - 1].frame, height: keep, nesting: level })
+  }
+
+  if level == 0 {
+    @nesting = 0
+    @has_ended = true
+    return :thread_ended
+  }
+
+  // The handler or cleanup that faulted has lost all its frames and will never return, so this
+  // fault takes the place of the one that it was running for. Any sooner, and a cleanup that keeps
+  // setting itself up again would never reach the limit. Any later, and a row of cleanups that each
+  // fault once would.
+  @reserved.swap(level, level - 1)
+  if @reserved[level].phase is :in_handler {
+    @reserved[level].phase = :reported(:superseded)
+    return :decided(:superseded)
+  }
+
+  @nesting = level
+  none
 }
