@@ -109,43 +109,74 @@ pub fn Kernel.frames(self, thread: ThreadId) -> List<Frame> fails Refusal {
 
 // The thread calls a function.
 pub fn Kernel.enter(edit self, thread: ThreadId, frame: Frame) fails Refusal {
-  @live_thread(thread).enter(frame)
+  @check_alive(thread)
+  @threads.at(thread.id).enter(frame)
 }
 
 // The thread returns from a function. If the frame has a cleanup, run that next, as ordinary code.
 pub fn Kernel.leave(edit self, thread: ThreadId) -> Frame fails Refusal {
-  @live_thread(thread).leave()
+  claim never allocates
+  claim never frees
+  claim terminates
+
+  @check_alive(thread)
+  @threads.at(thread.id).leave()
 }
 
 // The thread faults, in its own code, a handler or a cleanup, and is stopped. Call `step` next.
 pub fn Kernel.raise(edit self, thread: ThreadId, fault: Fault) fails Refusal {
-  @live_thread(thread).raise(fault)
+  claim never allocates
+  claim never frees
+  claim terminates
+
+  @check_alive(thread)
+  @threads.at(thread.id).raise(fault)
 }
 
 // The handler that `step` called for returns.
 pub fn Kernel.answer(edit self, thread: ThreadId, answer: Answer) fails Refusal {
-  @live_thread(thread).answer(answer)
+  claim never allocates
+  claim never frees
+  claim terminates
+
+  @check_alive(thread)
+  @threads.at(thread.id).answer(answer)
 }
 
 // The cleanup that `step` called for returns.
 pub fn Kernel.finish_cleanup(edit self, thread: ThreadId) fails Refusal {
-  @live_thread(thread).finish_cleanup()
+  claim never allocates
+  claim never frees
+  claim terminates
+
+  @check_alive(thread)
+  @threads.at(thread.id).finish_cleanup()
 }
 
 // An outside handler answers. It's refused from the deadline on, and if the server has ended,
 // whether or not `step` has noticed yet.
 pub fn Kernel.reply(edit self, request: Request, answer: Answer, now: Duration) fails Refusal {
-  is_in_time = now < request.deadline and @is_thread_alive(request.server)
-  edit thread = @live_thread(request.thread)
-  if not is_in_time { fail :not_awaited }
-  thread.reply(request, answer)
+  claim never allocates
+  claim never frees
+  claim terminates
+
+  @check_alive(request.thread)
+  if now >= request.deadline or not @is_thread_alive(request.server) { fail :not_awaited }
+  @threads.at(request.thread.id).reply(request, answer)
 }
 
 // Moves the thread's dispatch on, and says what to do next. `now` is the time since any fixed
 // start, and mustn't go backward.
 pub fn Kernel.step(edit self, thread: ThreadId, now: Duration) -> Step fails Refusal {
+  claim never allocates
+  claim never frees
+  claim never panics
+  claim terminates
+
   process = @threads.get(thread.id)?.process else fail :no_such_thread
   loop {
+    decreases @threads.at(thread.id).moves_left()
+
     step = @advance(thread, process, now) else continue
     if step is :decided(:unhandled | :too_deep)
         and edit @processes.get(process.id) is some(faulting) {
@@ -198,10 +229,7 @@ fn Kernel.live_process(self, process: ProcessId) -> edit Process fails Refusal {
   found
 }
 
-fn Kernel.live_thread(self, thread: ThreadId) -> edit Thread fails Refusal {
-  if not @is_thread_alive(thread) {
-    fail if @threads.has(thread.id) { :ended } else { :no_such_thread }
-  }
-
-  @threads.at(thread.id)
+inline fn Kernel.check_alive(self, thread: ThreadId) fails Refusal {
+  if not @threads.has(thread.id) { fail :no_such_thread }
+  if not @is_thread_alive(thread) { fail :ended }
 }
