@@ -9,8 +9,8 @@ must only panic explicitly
 import idmap { Id, IdMap }
 import ./protocol
 import ./record
-import ./stack
-import ./thread { Thread }
+import ./stack { Slot }
+import ./thread { Thread, is_orderly }
 
 pub type Answer = protocol.Answer
 pub type Cause = protocol.Cause
@@ -49,6 +49,19 @@ pub type Kernel {
   threads: IdMap<Thread>,
   system_handler: OutsideHandler? = none,
 }
+  claim every thread in @threads.values { thread.max_nesting() == @max_nesting }
+
+  // No other call ends a process.
+  claim every pub method except [step, remove_process] {
+    every process: ProcessId {
+      if (old self).is_process_alive(process) { @is_process_alive(process) }
+    }
+  }
+
+  // No other call takes a frame off a stack.
+  claim every pub method except [step, leave, remove_thread] {
+    every thread: ThreadId { (old self).slots(thread).is_prefix_of(@slots(thread)) }
+  }
 
 pub fn Kernel.new(max_nesting: NestingLimit = 4) -> Kernel {
   Kernel { max_nesting, processes: IdMap.new(), threads: IdMap.new() }
@@ -115,6 +128,18 @@ pub fn Kernel.enter(edit self, thread: ThreadId, frame: Frame) fails Refusal {
 
 // The thread returns from a function. If the frame has a cleanup, run that next, as ordinary code.
 pub fn Kernel.leave(edit self, thread: ThreadId) -> Frame fails Refusal {
+  spec before = (old self).slots(thread)
+
+  claim if succeeds {
+    before.size > 0
+      and result == before[before.size - 1].frame
+      and @slots(thread) == before[..before.size - 1]
+  } else {
+    @slots(thread) == before
+  }
+
+  claim @keeps_other_threads(old self, thread)
+
   claim never allocates
   claim never frees
   claim terminates
@@ -125,6 +150,13 @@ pub fn Kernel.leave(edit self, thread: ThreadId) -> Frame fails Refusal {
 
 // The thread faults, in its own code, a handler or a cleanup, and is stopped. Call `step` next.
 pub fn Kernel.raise(edit self, thread: ThreadId, fault: Fault) fails Refusal {
+  claim if succeeds {
+    (@state(thread).phase() is some(:decided(:too_deep)))
+      == ((old self).state(thread).nesting >= @max_nesting)
+  }
+
+  claim @keeps_other_threads(old self, thread)
+
   claim never allocates
   claim never frees
   claim terminates
@@ -156,6 +188,15 @@ pub fn Kernel.finish_cleanup(edit self, thread: ThreadId) fails Refusal {
 // An outside handler answers. It's refused from the deadline on, and if the server has ended,
 // whether or not `step` has noticed yet.
 pub fn Kernel.reply(edit self, request: Request, answer: Answer, now: Duration) fails Refusal {
+  claim if now >= request.deadline or not (old self).is_thread_alive(request.server) { fails }
+  claim if succeeds {
+    (old self).state(request.thread).phase() is some(:waiting(wait))
+      and now < wait.deadline
+      and (old self).is_thread_alive(wait.server)
+  }
+
+  claim if fails { identical(self, old self) }
+
   claim never allocates
   claim never frees
   claim terminates
@@ -168,6 +209,50 @@ pub fn Kernel.reply(edit self, request: Request, answer: Answer, now: Duration) 
 // Moves the thread's dispatch on, and says what to do next. `now` is the time since any fixed
 // start, and mustn't go backward.
 pub fn Kernel.step(edit self, thread: ThreadId, now: Duration) -> Step fails Refusal {
+  spec before = (old self).slots(thread)
+
+  claim fails == not (old self).threads.has(thread.id)
+
+  // No frame is unwound until a handler has accepted the fault.
+  claim if @slots(thread) != before { (old self).state(thread).has_accepted_fault() }
+
+  // A cleanup is called for exactly when its frame is unwound, and frames go innermost first.
+  claim if succeeds { is_orderly(before, @slots(thread), result) }
+
+  // Nobody waits for a handler that is dead or late.
+  claim if succeeds and result is :wait(deadline) {
+    @state(thread).phase() is some(:waiting(wait))
+      and wait.deadline == deadline
+      and now < deadline
+      and @is_thread_alive(wait.server)
+  }
+
+  // The fault goes on to someone later in the chain, unless there's nobody left.
+  claim if succeeds and (old self).overdue_role(thread, now) is some(role) {
+    match result {
+      :call_handler(_, _) => role is :debugger
+      :send(request) => Int(request.role) > Int(role)
+      else => result is :decided(:unhandled)
+    }
+  }
+
+  // Nesting beyond the limit ends the faulting process, and nothing here ends or touches another.
+  claim if succeeds and (old self).state(thread).phase() is some(:decided(:too_deep)) {
+    result is :decided(:too_deep)
+  }
+
+  claim if succeeds {
+    every process: ProcessId {
+      if process == @state(thread).process and result is :decided(:unhandled | :too_deep) {
+        not @is_process_alive(process)
+      } else {
+        identical(@processes.get(process.id), (old self).processes.get(process.id))
+      }
+    }
+  }
+
+  claim @keeps_other_threads(old self, thread)
+
   claim never allocates
   claim never frees
   claim never panics
@@ -176,6 +261,15 @@ pub fn Kernel.step(edit self, thread: ThreadId, now: Duration) -> Step fails Ref
   process = @threads.get(thread.id)?.process else fail :no_such_thread
   loop {
     decreases @threads.at(thread.id).moves_left()
+    invariant if (old self).overdue_role(thread, now) is some(role) {
+      identical(self, old self) or (@is_process_alive(process) and @state(thread).is_past(role))
+    }
+
+    invariant is_orderly(before, @slots(thread), none)
+    invariant if (old self).state(thread).phase() is some(:decided(_)) { identical(self, old self) }
+    invariant (old self).state(thread).has_accepted_fault()
+      or (@slots(thread) == before
+        and (not @is_process_alive(process) or not @state(thread).is_unwinding()))
 
     step = @advance(thread, process, now) else continue
     if step is :decided(:unhandled | :too_deep)
@@ -197,6 +291,11 @@ pub fn Kernel.record(self, thread: ThreadId) -> Record fails Refusal {
 // Makes one move, and returns none if the caller has no part in it.
 fn Kernel.advance(edit self, thread: ThreadId, process: ProcessId, now: Duration) -> Step? {
   require @threads.has(thread.id)
+
+  claim is_orderly((old self).slots(thread), @slots(thread), result)
+  claim if result is none {
+    @state(thread).moves_left() < (old self).state(thread).moves_left()
+  }
 
   if not @is_process_alive(process) { return @threads.at(thread.id).give_up() }
   match @threads.at(thread.id).phase() {
@@ -232,4 +331,30 @@ fn Kernel.live_process(self, process: ProcessId) -> edit Process fails Refusal {
 inline fn Kernel.check_alive(self, thread: ThreadId) fails Refusal {
   if not @threads.has(thread.id) { fail :no_such_thread }
   if not @is_thread_alive(thread) { fail :ended }
+}
+
+// The claims above are written in terms of these definitions, which are never compiled.
+
+spec fn Kernel.state(self, thread: ThreadId) -> Thread {
+  require @threads.has(thread.id)
+
+  @threads.at(thread.id)
+}
+
+spec fn Kernel.slots(self, thread: ThreadId) -> [Slot] {
+  if @threads.get(thread.id) is some(found) { found.stack.slots } else { [] }
+}
+
+spec fn Kernel.keeps_other_threads(self, before: Kernel, thread: ThreadId) -> Bool {
+  every other: ThreadId {
+    other == thread or identical(@threads.get(other.id), before.threads.get(other.id))
+  }
+}
+
+// The role of the dead or late handler that a live process's thread is waiting for.
+spec fn Kernel.overdue_role(self, thread: ThreadId, now: Duration) -> Role? {
+  found = try @threads.get(thread.id)
+  some(:waiting(wait)) = found.phase() else return none
+  is_overdue = now >= wait.deadline or not @is_thread_alive(wait.server)
+  if is_overdue and @is_process_alive(found.process) { wait.role } else { none }
 }
