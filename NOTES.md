@@ -25,3 +25,23 @@
 5. Nesting beyond the limit ends the faulting process, and no other.
 6. Each fault yields one record, which says truly who was asked and what they answered.
 7. Dispatch needs nothing but its reserved stack: no heap, and no recursion.
+
+## Other rules
+- The frame that accepts stays on the stack with its handler, and its cleanup runs when it's left.
+- A handler or a cleanup has to leave the frames that it entered before it returns, and can't leave
+  any others.
+- If a handler's fault is accepted outside that handler, the first fault is `superseded`. Its record
+  comes after the second's, once the handler's own frames have been unwound.
+- A fault counts toward the nesting limit until it's resumed, or its unwind ends or is taken over. So
+  any number of cleanups in a row may each fault, but one that keeps setting itself up again can't.
+- Nobody is asked about a fault that's too deep, not even the debugger.
+- The debugger is asked once for each fault. There's no second chance after the frames.
+- `:resume` isn't checked. If the cause wasn't mended, the thread just raises a new fault.
+- An outside handler is dead once its server thread or that thread's process has ended. It stays set,
+  and is recorded as `died`, until it's replaced. One that timed out is asked again for the next fault.
+- If a step finds a handler both dead and late, it's recorded as `died`.
+- An answer that came in time stands, even if its server then dies.
+- A thread that serves a handler isn't asked about its own fault. That's recorded as `own_fault`.
+- A handler that isn't set has no entry in the record.
+- When a process ends, all its threads stop with no cleanups, even in the middle of an unwind. Each
+  fault that they hadn't reported still yields a record. A process outlives its last thread.
