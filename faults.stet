@@ -37,6 +37,14 @@ pub type ThreadId { id: Id<Thread> }
 ProcessId is Equal
 ThreadId is Equal
 
+ProcessId is Shown {
+  fn text(self) -> Text { "process {@id.number()}" }
+}
+
+ThreadId is Shown {
+  fn text(self) -> Text { "thread {@id.number()}" }
+}
+
 type Process {
   has_ended: Bool = false,
   debugger: OutsideHandler? = none,

@@ -1,4 +1,4 @@
-import ../faults { Entry, OutsideHandler, Record }
+import ../faults { Entry, OutsideHandler, Record, Refusal }
 import ./helpers { Rig, both, cleanup, crash, handler, second_crash, sent }
 
 test "a record says who was asked and what they answered, in order" {
@@ -78,4 +78,11 @@ test "a fault that everyone has passed on is unhandled, even if its process is t
   rig.kernel.reply(sent(rig.raise()), :pass, 0s)
   rig.kernel.remove_process(rig.process)
   expect rig.step() == :decided(:unhandled)
+}
+
+test "ids and refusals can go in a log" {
+  var rig = Rig([])
+  other = rig.kernel.add_thread(rig.process)
+  expect "{rig.process}, {rig.thread}, {other}" == "process 0, thread 0, thread 1"
+  expect "{Refusal.no_such_thread}" == "there's no such thread"
 }
