@@ -49,8 +49,12 @@ pub fn Stack.take_handler(edit self) -> Frame? {
 pub fn Stack.handlers_between(self, first: Size, last: Size) -> List<Frame> {
   require first <= @slots.size and last > 0
 
+  claim terminates
+
   var frames = List<Frame>(), height = first
   while height >= last {
+    decreases height
+
     slot = @slots[height - 1]
     frames.push(slot.frame)
     height = slot.outer
