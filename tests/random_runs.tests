@@ -33,6 +33,7 @@ data Run {
   rng: random.Rng,
   kernel: Kernel,
   model: Model,
+  answer_weights: List<F64>,
   threads: List<Seen> = [],
   requests: List<Request> = [],
   now: Duration = 0s,
@@ -47,7 +48,14 @@ fn run(seed: u64, length: Int) -> Set<Text> {
 
   // Each run leans its own way, so that some build deep stacks and others nest deeply.
   weights = Action.all.map(action => action.weight * (0.3 + rng.float()))
-  var world = Run { rng, kernel: Kernel.new(u16(max_nesting)), model: Model { max_nesting } }
+  answer_weights = Answer.all.map(_ => 0.1 + rng.float())
+  var world = Run {
+    rng,
+    kernel: Kernel.new(u16(max_nesting)),
+    model: Model { max_nesting },
+    answer_weights,
+  }
+
   for _ in 0..3 { world.threads.push(world.spawn()) }
   for _ in 0..length {
     action = Action.all[world.rng.weighted(weights) else panic("the weights are positive")]
@@ -82,20 +90,9 @@ fn refusal(call: fn() fails Refusal) -> Refusal? {
 
 fn Run.act(edit self, action: Action, who: Int) {
   Seen { id, process, .. } = copy @threads[who]
-  answer = [Answer.pass, :pass, :pass, :accept, :accept, :resume][@rng.below(6)]
+  answer = Answer.all[@rng.weighted(@answer_weights) else panic("the weights are positive")]
   match action {
-    :enter => {
-      @frame_count += 1
-      frame = Frame {
-        id: @frame_count,
-        has_handler: @rng.chance(0.6),
-        has_cleanup: @rng.chance(0.6),
-      }
-
-      refused = refusal(() => @kernel.enter(id, frame))
-      expect refused == refusal(() => @model.enter(id, frame))
-      if refused is none and frame.has_cleanup { @threads[who].cleanups_owed.push(frame) }
-    }
+    :enter => @enter(who)
     :leave => {
       frame = @kernel.leave(id) catch problem {
         expect refusal(() => { _ = @model.leave(id) }) == problem
@@ -131,6 +128,16 @@ fn Run.act(edit self, action: Action, who: Int) {
       @model.kill(process)
     }
   }
+}
+
+fn Run.enter(edit self, who: Int) {
+  id = @threads[who].id
+  @frame_count += 1
+  frame = Frame { id: @frame_count, has_handler: @rng.chance(0.6), has_cleanup: @rng.chance(0.6) }
+
+  refused = refusal(() => @kernel.enter(id, frame))
+  expect refused == refusal(() => @model.enter(id, frame))
+  if refused is none and frame.has_cleanup { @threads[who].cleanups_owed.push(frame) }
 }
 
 fn Run.set_handler(edit self, process: ProcessId) {
@@ -191,6 +198,9 @@ fn Run.step(edit self, who: Int) {
     @kernel.remove_thread(id)
     _ = @model.threads.swap_remove(id)
     @threads[who] = @spawn()
+
+    // A thread with no frames mostly dies at its first fault, and then nothing nests.
+    for _ in 0..@rng.below(12) { @enter(who) }
   }
 }
 
