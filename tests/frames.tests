@@ -14,6 +14,16 @@ test "the search comes first, and then the cleanups run, innermost first" {
   expect rig.step() == :run and rig.ids() == [1, 2]
 }
 
+test "in a recursion, the unwind stops at the very call that accepted" {
+  var rig = Rig([both(7), both(7), both(7), both(7)])
+  expect rig.raise() == :call_handler(both(7), crash)
+  expect rig.answer(:pass) == :call_handler(both(7), crash)
+  expect rig.answer(:accept) == :decided(:accepted)
+  expect rig.record() == "fault 1, bad_access at 0x10: frame 7 passed; frame 7 accepted; accepted"
+  expect rig.step() == :call_cleanup(both(7))
+  expect rig.finish_cleanup() == :land(Landing { frame: both(7), height: 3 })
+}
+
 test "the frame that accepted keeps its handler, and its cleanup until it returns" {
   var rig = Rig([both(1)])
   for _ in 0..2 {

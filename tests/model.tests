@@ -1,27 +1,31 @@
 // A slow, plain dispatcher, written from SPEC.md and NOTES.md. It shares only types with the real
 // one. It has no heights and no chain: each fault copies a list of who is left to ask, and writes
-// its record as it goes. It needs every frame to have its own id.
+// its record as it goes. It tells equal frames apart by a serial number.
 
 import ../faults {
   Answer, Entry, Fault, Frame, Landing, Outcome, OutsideHandler, ProcessId, Record, Refusal, Reply,
   Request, Role, Step, ThreadId,
 }
 
-type Candidate = frame(Frame) | outside(Role)
+data Entered { serial: Size, frame: Frame }
+
+type Candidate = frame(Entered) | outside(Role)
 type Doing = searching | waiting(Request) | in_handler | in_cleanup | reporting | acting
 
 type ModelFault {
   record: Record,
   doing: Doing,
   to_ask: List<Candidate>,
-  target: Frame? = none,
-  own_frames: List<Frame> = [],  // Those that its running handler or cleanup has entered.
+  last_asked: Entered? = none,
+  target: Entered? = none,
+  own_frames: List<Entered> = [],  // Those that its running handler or cleanup has entered.
 }
 
 type ModelThread {
   process: ProcessId,
-  frames: List<Frame> = [],
+  frames: List<Entered> = [],
   faults: List<ModelFault> = [],
+  entered: Size = 0,
   raised: Size = 0,
   has_ended: Bool = false,
 }
@@ -50,25 +54,27 @@ pub fn Model.record(self, id: ThreadId) -> Record { @threads[id].top().record }
 pub fn Model.enter(edit self, id: ThreadId, frame: Frame) {
   @check_running(id)
   edit thread = @threads[id]
-  thread.frames_of(thread.faults.size).push(frame)
+  thread.entered += 1
+  entered = Entered { serial: thread.entered, frame }
+  thread.frames_of(thread.faults.size).push(entered)
 }
 
 pub fn Model.leave(edit self, id: ThreadId) -> Frame {
   @check_running(id)
   edit thread = @threads[id]
-  thread.frames_of(thread.faults.size).pop() else fail Refusal.no_frame
+  thread.frames_of(thread.faults.size).pop()?.frame else fail Refusal.no_frame
 }
 
 pub fn Model.raise(edit self, id: ThreadId, fault: Fault) {
   @check_running(id)
   edit thread = @threads[id]
   var to_ask: List<Candidate> = [:outside(:debugger)]
-  for frame in reverse thread.frames_of(thread.faults.size) {
-    if frame.has_handler { to_ask.push(:frame(frame)) }
+  for entered in reverse thread.frames_of(thread.faults.size) {
+    if entered.frame.has_handler { to_ask.push(:frame(entered)) }
   }
 
   if thread.faults.last() is some(outer) {
-    if outer.target is some(frame) { to_ask.push(:frame(frame)) }
+    if outer.target is some(entered) { to_ask.push(:frame(entered)) }
     if outer.doing is :in_handler or outer.target is not none {
       to_ask.append(outer.to_ask.filter(candidate => candidate is :frame(_)))
     }
@@ -141,10 +147,11 @@ fn ModelFault.ask_next(edit self, model: Model, id: ThreadId, now: Duration) -> 
   }
 
   match @to_ask.remove(0) {
-    :frame(frame) => {
-      @record.entries.push(Entry { party: :frame(frame), reply: :interrupted })
+    :frame(entered) => {
+      @record.entries.push(Entry { party: :frame(entered.frame), reply: :interrupted })
+      @last_asked = entered
       @doing = :in_handler
-      :call_handler(frame, @record.fault)
+      :call_handler(entered.frame, @record.fault)
     }
     :outside(role) => {
       owner: ProcessId? = if role is :system_handler { none } else { model.threads[id].process }
@@ -178,7 +185,7 @@ fn ModelFault.hear(edit self, reply: Reply) {
     :answered(:resume) => @decide(:resumed)
     :answered(:accept) => {
       @decide(:accepted)
-      if @record.entries[last].party is :frame(frame) { @target = frame }
+      if @record.entries[last].party is :frame(_) { @target = @last_asked }
     }
     else => if @to_ask.is_empty() { @decide(:unhandled) } else { @doing = :searching }
   }
@@ -199,12 +206,12 @@ fn ModelThread.act(edit self) -> Step? {
     return if outcome is :resumed { :resume } else { none }
   }
 
-  if target is some(frame) and @frames_of(outer).last() == frame {
+  if target is some(entered) and @frames_of(outer).last() == entered {
     _ = @faults.pop()
-    return :land(Landing { frame, height: @all_frames().size, nesting: outer })
+    return :land(Landing { frame: entered.frame, height: @all_frames().size, nesting: outer })
   }
 
-  if @frames_of(outer).pop() is some(frame) {
+  if @frames_of(outer).pop()?.frame is some(frame) {
     if not frame.has_cleanup { return none }
     @top().doing = :in_cleanup
     return :call_cleanup(frame)
@@ -239,12 +246,12 @@ fn ModelThread.give_up(edit self) -> Step? {
 
 fn ModelThread.top(self) -> edit ModelFault { @faults[@faults.size - 1] }
 
-fn ModelThread.frames_of(self, nesting: Int) -> edit List<Frame> {
+fn ModelThread.frames_of(self, nesting: Int) -> edit List<Entered> {
   if nesting == 0 { @frames } else { @faults[nesting - 1].own_frames }
 }
 
 fn ModelThread.all_frames(self) -> List<Frame> {
-  @frames + @faults.flat_map(fault => fault.own_frames)
+  (@frames + @faults.flat_map(fault => fault.own_frames)).map(entered => entered.frame)
 }
 
 fn Model.check_alive(self, id: ThreadId) {

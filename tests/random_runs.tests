@@ -34,6 +34,7 @@ data Run {
   kernel: Kernel,
   model: Model,
   answer_weights: List<F64>,
+  frame_ids: u64,  // How many ids there are before they repeat.
   threads: List<Seen> = [],
   requests: List<Request> = [],
   now: Duration = 0s,
@@ -49,11 +50,13 @@ fn run(seed: u64, length: Int) -> Set<Text> {
   // Each run leans its own way, so that some build deep stacks and others nest deeply.
   weights = Action.all.map(action => action.weight * (0.3 + rng.float()))
   answer_weights = Answer.all.map(_ => 0.1 + rng.float())
+  frame_ids = [1, 3, u64.max_value()][rng.below(3)]
   var world = Run {
     rng,
     kernel: Kernel.new(u16(max_nesting)),
     model: Model { max_nesting },
     answer_weights,
+    frame_ids,
   }
 
   for _ in 0..3 { world.threads.push(world.spawn()) }
@@ -133,7 +136,11 @@ fn Run.act(edit self, action: Action, who: Int) {
 fn Run.enter(edit self, who: Int) {
   id = @threads[who].id
   @frame_count += 1
-  frame = Frame { id: @frame_count, has_handler: @rng.chance(0.6), has_cleanup: @rng.chance(0.6) }
+  frame = Frame {
+    id: @frame_count % @frame_ids,
+    has_handler: @rng.chance(0.6),
+    has_cleanup: @rng.chance(0.6),
+  }
 
   refused = refusal(() => @kernel.enter(id, frame))
   expect refused == refusal(() => @model.enter(id, frame))
@@ -185,6 +192,7 @@ fn Run.step(edit self, who: Int) {
     :call_cleanup(frame) => expect seen.cleanups_owed.pop() == frame
     :land(landing) => {
       expect after.last() == landing.frame
+      if after.count(frame => frame == landing.frame) > 1 { @reached.add("landed in a twin") }
       if landing.nesting == 0 { seen.is_unwind_allowed = false }
       @reached.add("landed at nesting {landing.nesting}")
     }
@@ -225,6 +233,7 @@ test "the runs reach the hard cases" {
     "timed_out",
     "own_fault",
     "interrupted",
+    "landed in a twin",
     "landed at nesting 1",
     "landed at nesting 2",
   ] {
