@@ -28,28 +28,66 @@ type ModelThread {
   entered: Size = 0,
   raised: Size = 0,
   has_ended: Bool = false,
+  has_record: Bool = false,  // Whether its last step said `:decided`.
 }
 
 pub data Model {
   max_nesting: Int,
+  processes: List<ProcessId> = [],
   live: List<ProcessId> = [],
   threads: Map<ThreadId, ModelThread> = Map(),
   handlers: Map<(ProcessId?, Role), OutsideHandler?> = Map(),
+}
+
+pub fn Model.add_process(edit self, process: ProcessId) {
+  @processes.push(process)
+  @live.push(process)
+}
+
+pub fn Model.remove_process(edit self, process: ProcessId) {
+  if not @processes.has(process) { fail Refusal.no_such_process }
+  @processes.retain(other => other != process)
+  @kill(process)
+}
+
+pub fn Model.check_process(self, process: ProcessId) {
+  if not @processes.has(process) { fail Refusal.no_such_process }
+  if not @live.has(process) { fail Refusal.ended }
 }
 
 pub fn Model.add_thread(edit self, id: ThreadId, process: ProcessId) {
   @threads[id] = ModelThread { process }
 }
 
-pub fn Model.kill(edit self, process: ProcessId) { @live.retain(other => other != process) }
+pub fn Model.remove_thread(edit self, id: ThreadId) {
+  @check_known(id)
+  has_frames_to_leave = @is_alive(id) and not @frames(id).is_empty()
+  if has_frames_to_leave or not @threads[id].faults.is_empty() { fail Refusal.in_use }
+  _ = @threads.swap_remove(id)
+}
+
+pub fn Model.set_handler(edit self, process: ProcessId, role: Role, handler: OutsideHandler?) {
+  if role is not :system_handler { @check_process(process) }
+  owner: ProcessId? = if role is :system_handler { none } else { process }
+  @handlers[(owner, role)] = handler
+}
+
+fn Model.kill(edit self, process: ProcessId) { @live.retain(other => other != process) }
 
 pub fn Model.is_alive(self, id: ThreadId) -> Bool {
   @threads.get(id) is some(thread) and not thread.has_ended and @live.has(thread.process)
 }
 
-pub fn Model.frames(self, id: ThreadId) -> List<Frame> { @threads[id].all_frames() }
+pub fn Model.frames(self, id: ThreadId) -> List<Frame> {
+  @check_known(id)
+  @threads[id].all_frames()
+}
 
-pub fn Model.record(self, id: ThreadId) -> Record { @threads[id].top().record }
+pub fn Model.record(self, id: ThreadId) -> Record {
+  @check_known(id)
+  if not @threads[id].has_record { fail Refusal.no_record }
+  @threads[id].top().record
+}
 
 pub fn Model.enter(edit self, id: ThreadId, frame: Frame) {
   @check_running(id)
@@ -109,8 +147,11 @@ pub fn Model.reply(edit self, request: Request, answer: Answer, now: Duration) {
 }
 
 pub fn Model.step(edit self, id: ThreadId, now: Duration) -> Step {
+  @check_known(id)
   loop {
-    if @try_step(id, now) is some(step) { return step }
+    step = @try_step(id, now) else continue
+    @threads[id].has_record = step is :decided(_)
+    return step
   }
 }
 
@@ -254,8 +295,12 @@ fn ModelThread.all_frames(self) -> List<Frame> {
   (@frames + @faults.flat_map(fault => fault.own_frames)).map(entered => entered.frame)
 }
 
-fn Model.check_alive(self, id: ThreadId) {
+fn Model.check_known(self, id: ThreadId) {
   if not @threads.has(id) { fail Refusal.no_such_thread }
+}
+
+fn Model.check_alive(self, id: ThreadId) {
+  @check_known(id)
   if not @is_alive(id) { fail Refusal.ended }
 }
 

@@ -93,6 +93,7 @@ test "a repeated answer isn't taken for that of the next fault" {
   _ = rig.attach(:debugger)
   first = sent(rig.raise())
   _ = rig.reply(first, :resume)
+  expect rig.record() == "fault 1, bad_access at 0x10: debugger resumed; resumed"
   expect rig.step() == :resume
   _ = sent(rig.raise())
   expect rig.reply(first, :resume) fails :not_awaited

@@ -17,6 +17,10 @@ table Action     | weight: F64 {
   wait           | 1.5
   set_handler    | 2.0
   kill           | 0.1
+  add_thread     | 0.5
+  remove_thread  | 1.0
+  forge_reply    | 3.0
+  use_stale_ids  | 0.5
 }
 
 // What a bystander has seen of a thread. The checks on this owe nothing to the model.
@@ -36,6 +40,7 @@ data Run {
   answer_weights: List<F64>,
   frame_ids: u64,  // How many ids there are before they repeat.
   threads: List<Seen> = [],
+  removed: List<Seen> = [],
   requests: List<Request> = [],
   now: Duration = 0s,
   frame_count: u64 = 0,
@@ -66,6 +71,8 @@ fn run(seed: u64, length: Int) -> Set<Text> {
     for seen in world.threads {
       expect world.kernel.frames(seen.id) == world.model.frames(seen.id)
       expect world.kernel.is_thread_alive(seen.id) == world.model.is_alive(seen.id)
+      expect world.kernel.is_process_alive(seen.process) == world.model.live.has(seen.process)
+      expect ending(() => world.kernel.record(seen.id)) == ending(() => world.model.record(seen.id))
     }
   }
 
@@ -77,11 +84,12 @@ fn Run.spawn(edit self) -> Seen {
   process = if shared_process is some(found) and @model.live.has(found) and @rng.chance(0.3) {
     found
   } else {
-    @kernel.add_process()
+    added = @kernel.add_process()
+    @model.add_process(added)
+    added
   }
 
   id = @kernel.add_thread(process)
-  @model.live.push_unique(process)
   @model.add_thread(id, process)
   Seen { id, process }
 }
@@ -89,6 +97,12 @@ fn Run.spawn(edit self) -> Seen {
 fn refusal(call: fn() fails Refusal) -> Refusal? {
   call() catch problem { return problem }
   none
+}
+
+type Ending<T> = returned(T) | refused(Refusal)
+
+fn ending<T: Owned>(call: fn() -> T fails Refusal) -> Ending<T> {
+  :returned(call() catch problem { return :refused(problem) })
 }
 
 fn Run.act(edit self, action: Action, who: Int) {
@@ -119,18 +133,77 @@ fn Run.act(edit self, action: Action, who: Int) {
       expect refusal(() => @kernel.answer(id, answer)) == refusal(() => @model.answer(id, answer))
     :finish_cleanup =>
       expect refusal(() => @kernel.finish_cleanup(id)) == refusal(() => @model.finish_cleanup(id))
-    :reply => if @rng.choice(@requests.last_items(3)) is some(request) {
-      expect refusal(() => @kernel.reply(request, answer, @now))
-        == refusal(() => @model.reply(request, answer, @now))
-    }
+    :reply => if @rng.choice(@requests.last_items(3)) is some(request) { @reply(request, answer) }
+    :forge_reply => if @requests.last() is some(request) { @reply(@altered(request), answer) }
     :step => @step(who)
     :wait => @now += 1ms
-    :set_handler => if @model.live.has(process) { @set_handler(process) }
-    :kill => if @model.live.has(process) {
-      @kernel.remove_process(process)
-      @model.kill(process)
-    }
+    :set_handler => @set_handler(process)
+    :kill => expect refusal(() => @kernel.remove_process(process))
+      == refusal(() => @model.remove_process(process))
+    :add_thread => @add_idle_thread(process)
+    :remove_thread => _ = @remove_thread(who)
+    :use_stale_ids => if @rng.choice(@removed) is some(seen) { @use_stale_ids(seen) }
   }
+}
+
+fn Run.reply(edit self, request: Request, answer: Answer) {
+  refused = refusal(() => @kernel.reply(request, answer, @now))
+  expect refused == refusal(() => @model.reply(request, answer, @now))
+  if refused is some(problem) { @reached.add("a reply refused as {problem.name}") }
+}
+
+// Returns the request with one part changed, as a confused or hostile server might hand it back.
+fn Run.altered(edit self, request: Request) -> Request {
+  other = @threads[@rng.below(3)].id
+  match @rng.below(6) {
+    0 => Request { ..request, thread: other }
+    1 => Request { ..request, number: request.number + 1 }
+    2 => Request { ..request, fault: Fault { cause: :breakpoint } }
+    3 => Request { ..request, role: Role.all[@rng.below(3)] }
+    4 => Request { ..request, server: other }
+    else => Request { ..request, deadline: request.deadline + 1h }
+  }
+}
+
+// Adds a thread that takes no part in the run.
+fn Run.add_idle_thread(edit self, process: ProcessId) {
+  expect refusal(() => { _ = @kernel.add_thread(process) })
+    == refusal(() => @model.check_process(process))
+}
+
+// Returns false if it's refused. Otherwise a new thread takes the old one's place in the run.
+fn Run.remove_thread(edit self, who: Int) -> Bool {
+  seen = copy @threads[who]
+  refused = refusal(() => @kernel.remove_thread(seen.id))
+  expect refused == refusal(() => @model.remove_thread(seen.id))
+  if refused is not none { return false }
+  if @kernel.is_process_alive(seen.process) { @reached.add("removed from a live process") }
+
+  expect seen.unreported.is_empty()
+  expect seen.cleanups_owed.is_empty() or not @kernel.is_process_alive(seen.process)
+  @removed.push(seen)
+  @threads[who] = @spawn()
+
+  // A thread with no frames mostly dies at its first fault, and then nothing nests.
+  for _ in 0..@rng.below(12) { @enter(who) }
+  true
+}
+
+// Newer threads and processes have taken the places that these ids had.
+fn Run.use_stale_ids(edit self, seen: Seen) {
+  Seen { id, process, .. } = seen
+  expect not @kernel.is_thread_alive(id)
+  expect @kernel.enter(id, Frame { id: 0 }) fails :no_such_thread
+  expect @kernel.leave(id) fails :no_such_thread
+  expect @kernel.raise(id, Fault { cause: :bad_access }) fails :no_such_thread
+  expect @kernel.answer(id, :accept) fails :no_such_thread
+  expect @kernel.finish_cleanup(id) fails :no_such_thread
+  expect @kernel.step(id, @now) fails :no_such_thread
+  expect @kernel.record(id) fails :no_such_thread
+  expect @kernel.frames(id) fails :no_such_thread
+  expect @kernel.remove_thread(id) fails :no_such_thread
+  expect @kernel.is_process_alive(process) == @model.live.has(process)
+  @add_idle_thread(process)
 }
 
 fn Run.enter(edit self, who: Int) {
@@ -157,14 +230,13 @@ fn Run.set_handler(edit self, process: ProcessId) {
   }
 
   role = Role.all[@rng.below(3)]
-  match role {
+  refused = refusal(() => match role {
     :debugger => @kernel.set_debugger(process, handler)
     :process_handler => @kernel.set_process_handler(process, handler)
     :system_handler => @kernel.set_system_handler(handler)
-  }
+  })
 
-  owner: ProcessId? = if role is :system_handler { none } else { process }
-  @model.handlers[(owner, role)] = handler
+  expect refused == refusal(() => @model.set_handler(process, role, handler))
 }
 
 fn Run.step(edit self, who: Int) {
@@ -200,27 +272,22 @@ fn Run.step(edit self, who: Int) {
   }
 
   expect seen.cleanups_owed == after.filter(frame => frame.has_cleanup)
-  if step is :thread_ended { expect seen.cleanups_owed.is_empty() }
-  if step is :thread_ended | :process_ended {
-    expect seen.unreported.is_empty()
-    @kernel.remove_thread(id)
-    _ = @model.threads.swap_remove(id)
-    @threads[who] = @spawn()
+  if step is :thread_ended { expect after.is_empty() }
+  if step is :thread_ended | :process_ended { expect seen.unreported.is_empty() }
 
-    // A thread with no frames mostly dies at its first fault, and then nothing nests.
-    for _ in 0..@rng.below(12) { @enter(who) }
-  }
+  // A thread that has ended may stay for a while, and be called on.
+  if step is :thread_ended | :process_ended and @rng.chance(0.8) { expect @remove_thread(who) }
 }
 
 test "the dispatcher agrees with the plain one, and keeps its rules" (seed: u64) {
   set_time_limit(120s)
-  _ = run(seed, 1000)
+  _ = run(seed, 1200)
 }
 
 test "the runs reach the hard cases" {
   set_time_limit(120s)
   var reached = Set<Text>()
-  for seed in 0..60 { reached.add_all(run(u64(seed), 1000)) }
+  for seed in 0..60 { reached.add_all(run(u64(seed), 1200)) }
   for wanted in [
     "superseded",
     "nested and superseded",
@@ -233,6 +300,10 @@ test "the runs reach the hard cases" {
     "timed_out",
     "own_fault",
     "interrupted",
+    "a reply refused as not_awaited",
+    "a reply refused as ended",
+    "a reply refused as no_such_thread",
+    "removed from a live process",
     "landed in a twin",
     "landed at nesting 1",
     "landed at nesting 2",
