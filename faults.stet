@@ -59,11 +59,34 @@ pub type Kernel {
 }
   claim every thread in @threads.values { thread.max_nesting() == @max_nesting }
 
+  // A refused call changes nothing.
+  claim every pub method {
+    if fails { identical(self, old self) }
+  }
+
+  // No other call touches a thread. Each of these claims that it leaves all but one alone.
+  claim every pub method except [
+    add_thread,
+    remove_thread,
+    enter,
+    leave,
+    raise,
+    answer,
+    finish_cleanup,
+    reply,
+    step,
+  ] { identical(@threads, old @threads) }
+
   // No other call ends a process.
   claim every pub method except [step, remove_process] {
     every process: ProcessId {
       if (old self).is_process_alive(process) { @is_process_alive(process) }
     }
+  }
+
+  // No other call puts a frame on a stack.
+  claim every pub method except [enter] {
+    every thread: ThreadId { @slots(thread).is_prefix_of((old self).slots(thread)) }
   }
 
   // No other call takes a frame off a stack.
@@ -89,6 +112,10 @@ pub fn Kernel.is_process_alive(self, process: ProcessId) -> Bool {
 
 // Adds a thread with no frames, and reserves all the memory that dispatching its faults will need.
 pub fn Kernel.add_thread(edit self, process: ProcessId) -> ThreadId fails Refusal {
+  claim if succeeds {
+    not (old self).threads.has(result.id) and @keeps_other_threads(old self, result)
+  }
+
   _ = @live_process(process)
   ThreadId { id: @threads.add(Thread.new(process, @max_nesting)) }
 }
@@ -96,6 +123,8 @@ pub fn Kernel.add_thread(edit self, process: ProcessId) -> ThreadId fails Refusa
 // Forgets a thread that has ended, or has left all its frames. It's refused while that would lose a
 // cleanup or the report of a fault.
 pub fn Kernel.remove_thread(edit self, thread: ThreadId) fails Refusal {
+  claim @keeps_other_threads(old self, thread)
+
   found = @threads.get(thread.id) else fail :no_such_thread
   has_live_frames = found.stack.height() > 0 and @is_process_alive(found.process)
   if has_live_frames or found.nesting > 0 { fail :in_use }
@@ -130,6 +159,14 @@ pub fn Kernel.frames(self, thread: ThreadId) -> List<Frame> fails Refusal {
 
 // The thread calls a function.
 pub fn Kernel.enter(edit self, thread: ThreadId, frame: Frame) fails Refusal {
+  spec before = (old self).slots(thread)
+
+  claim if succeeds {
+    @slots(thread).size == before.size + 1 and @slots(thread)[before.size].frame == frame
+  }
+
+  claim @keeps_other_threads(old self, thread)
+
   @check_alive(thread)
   @threads.at(thread.id).enter(frame)
 }
@@ -175,6 +212,8 @@ pub fn Kernel.raise(edit self, thread: ThreadId, fault: Fault) fails Refusal {
 
 // The handler that `step` called for returns.
 pub fn Kernel.answer(edit self, thread: ThreadId, answer: Answer) fails Refusal {
+  claim @keeps_other_threads(old self, thread)
+
   claim never allocates
   claim never frees
   claim terminates
@@ -185,6 +224,8 @@ pub fn Kernel.answer(edit self, thread: ThreadId, answer: Answer) fails Refusal 
 
 // The cleanup that `step` called for returns.
 pub fn Kernel.finish_cleanup(edit self, thread: ThreadId) fails Refusal {
+  claim @keeps_other_threads(old self, thread)
+
   claim never allocates
   claim never frees
   claim terminates
@@ -203,7 +244,7 @@ pub fn Kernel.reply(edit self, request: Request, answer: Answer, now: Duration) 
       and (old self).is_thread_alive(wait.server)
   }
 
-  claim if fails { identical(self, old self) }
+  claim @keeps_other_threads(old self, request.thread)
 
   claim never allocates
   claim never frees
