@@ -171,6 +171,9 @@ pub fn Kernel.enter(edit self, thread: ThreadId, frame: Frame) fails Refusal {
   @threads.at(thread.id).enter(frame)
 }
 
+// The calls from here to `step` use no heap. They don't recurse either, since `never panics`
+// refuses any recursion, however shallow.
+
 // The thread returns from a function. If the frame has a cleanup, run that next, as ordinary code.
 pub fn Kernel.leave(edit self, thread: ThreadId) -> Frame fails Refusal {
   spec before = (old self).slots(thread)
@@ -187,6 +190,7 @@ pub fn Kernel.leave(edit self, thread: ThreadId) -> Frame fails Refusal {
 
   claim never allocates
   claim never frees
+  claim never panics
   claim terminates
 
   @check_alive(thread)
@@ -204,6 +208,7 @@ pub fn Kernel.raise(edit self, thread: ThreadId, fault: Fault) fails Refusal {
 
   claim never allocates
   claim never frees
+  claim never panics except [Thread.raise]  // Its count of faults would overflow at 2^56.
   claim terminates
 
   @check_alive(thread)
@@ -216,6 +221,7 @@ pub fn Kernel.answer(edit self, thread: ThreadId, answer: Answer) fails Refusal 
 
   claim never allocates
   claim never frees
+  claim never panics
   claim terminates
 
   @check_alive(thread)
@@ -228,6 +234,7 @@ pub fn Kernel.finish_cleanup(edit self, thread: ThreadId) fails Refusal {
 
   claim never allocates
   claim never frees
+  claim never panics
   claim terminates
 
   @check_alive(thread)
@@ -248,6 +255,7 @@ pub fn Kernel.reply(edit self, request: Request, answer: Answer, now: Duration) 
 
   claim never allocates
   claim never frees
+  claim never panics
   claim terminates
 
   @check_alive(request.thread)

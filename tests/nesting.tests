@@ -1,4 +1,4 @@
-import ../faults { Landing }
+import ../faults { Kernel, Landing }
 import ./helpers { Rig, both, cleanup, crash, handler, plain, second_crash }
 
 test "a handler can catch its own fault, and still answer" {
@@ -102,4 +102,14 @@ test "nesting beyond the limit ends the faulting process, and no other" {
 
   expect rig.kernel.step(stranger, 0s) == :call_handler(handler(7), crash)
   rig.kernel.enter(stranger, plain(8))
+}
+
+test "the nesting limit is 4 by default" {
+  var kernel = Kernel.new()
+  thread = kernel.add_thread(kernel.add_process())
+  for nesting in 1..=5 {
+    kernel.enter(thread, handler(1))
+    kernel.raise(thread, crash)
+    expect (kernel.step(thread, 0s) is :decided(:too_deep)) == (nesting == 5)
+  }
 }
