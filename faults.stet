@@ -84,6 +84,13 @@ pub type Kernel {
     }
   }
 
+  // No other call ends a thread.
+  claim every pub method except [step, remove_process, remove_thread] {
+    every thread: ThreadId {
+      if (old self).is_thread_alive(thread) { @is_thread_alive(thread) }
+    }
+  }
+
   // No other call puts a frame on a stack.
   claim every pub method except [enter] {
     every thread: ThreadId { @slots(thread).is_prefix_of((old self).slots(thread)) }
@@ -103,6 +110,10 @@ pub fn Kernel.add_process(edit self) -> ProcessId { ProcessId { id: @processes.a
 // Kills the process, if it hasn't ended, and forgets it. No cleanup runs. Its threads stay until
 // they're removed, so that `step` can report the faults that they were dispatching.
 pub fn Kernel.remove_process(edit self, process: ProcessId) fails Refusal {
+  claim every other: ProcessId {
+    @is_process_alive(other) == (other != process and (old self).is_process_alive(other))
+  }
+
   if @processes.remove(process.id) is none { fail :no_such_process }
 }
 
@@ -133,7 +144,7 @@ pub fn Kernel.remove_thread(edit self, thread: ThreadId) fails Refusal {
 
 pub fn Kernel.is_thread_alive(self, thread: ThreadId) -> Bool {
   @threads.get(thread.id) is some(found)
-    and not found.has_ended
+    and found.life is :alive
     and @is_process_alive(found.process)
 }
 
@@ -276,6 +287,14 @@ pub fn Kernel.step(edit self, thread: ThreadId, now: Duration) -> Step fails Ref
   // A cleanup is called for exactly when its frame is unwound, and frames go innermost first.
   claim if succeeds { is_orderly(before, @slots(thread), result) }
 
+  // A thread that ends has no frames left. It ends in no other way, except with its process.
+  claim if succeeds and result is :thread_ended { @slots(thread).is_empty() }
+  claim if succeeds and (old self).is_thread_alive(thread) {
+    result is not :process_ended | :decided(:process_ended)
+      and @is_thread_alive(thread)
+        == (result is not :thread_ended | :decided(:unhandled | :too_deep))
+  }
+
   // Nobody waits for a handler that is dead or late.
   claim if succeeds and result is :wait(deadline) {
     @state(thread).phase() is some(:waiting(wait))
@@ -319,14 +338,15 @@ pub fn Kernel.step(edit self, thread: ThreadId, now: Duration) -> Step fails Ref
   loop {
     decreases @threads.at(thread.id).moves_left()
     invariant if (old self).overdue_role(thread, now) is some(role) {
-      identical(self, old self) or (@is_process_alive(process) and @state(thread).is_past(role))
+      identical(self, old self) or (@is_thread_alive(thread) and @state(thread).is_past(role))
     }
 
+    invariant @is_thread_alive(thread) == (old self).is_thread_alive(thread)
     invariant is_orderly(before, @slots(thread), none)
     invariant if (old self).state(thread).phase() is some(:decided(_)) { identical(self, old self) }
     invariant (old self).state(thread).has_accepted_fault()
       or (@slots(thread) == before
-        and (not @is_process_alive(process) or not @state(thread).is_unwinding()))
+        and (not @is_thread_alive(thread) or not @state(thread).is_unwinding()))
 
     step = @advance(thread, process, now) else continue
     if step is :decided(:unhandled | :too_deep)
@@ -354,7 +374,10 @@ fn Kernel.advance(edit self, thread: ThreadId, process: ProcessId, now: Duration
     @state(thread).moves_left() < (old self).state(thread).moves_left()
   }
 
-  if not @is_process_alive(process) { return @threads.at(thread.id).give_up() }
+  if not @is_process_alive(process) or @threads.at(thread.id).life is :abandoned {
+    return @threads.at(thread.id).give_up()
+  }
+
   match @threads.at(thread.id).phase() {
     some(:offering(role)) => {
       handler = @handler_for(process, role)
@@ -408,10 +431,10 @@ spec fn Kernel.keeps_other_threads(self, before: Kernel, thread: ThreadId) -> Bo
   }
 }
 
-// The role of the dead or late handler that a live process's thread is waiting for.
+// The role of the dead or late handler that a live thread is waiting for.
 spec fn Kernel.overdue_role(self, thread: ThreadId, now: Duration) -> Role? {
   found = try @threads.get(thread.id)
   some(:waiting(wait)) = found.phase() else return none
   is_overdue = now >= wait.deadline or not @is_thread_alive(wait.server)
-  if is_overdue and @is_process_alive(found.process) { wait.role } else { none }
+  if is_overdue and @is_thread_alive(thread) { wait.role } else { none }
 }

@@ -19,6 +19,11 @@ pub type Phase =
   | unwinding
   | in_cleanup
 
+pub type Life =
+  | alive
+  | unwound    // An outside handler accepted its fault, and all its frames are gone.
+  | abandoned  // Its process has ended, so all that's left is to report its faults.
+
 pub data Wait { role: Role, server: ThreadId, deadline: Duration }
 
 // How an outside handler's turn went.
@@ -63,7 +68,7 @@ pub type Thread {
   reserved: List<Dispatch>,
   pub readonly nesting: Size = 0,
   fault_count: Size = 0,
-  pub readonly has_ended: Bool = false,
+  pub readonly life: Life = :alive,
 } where nesting <= reserved.size and reserved.size >= 2
   claim every level in 0..@nesting { @reserved[level].fits(@stack.slots.size) }
   claim every level in 0..@nesting {
@@ -79,9 +84,17 @@ pub type Thread {
         and @reserved[level + 1].phase is :reported(:superseded))
   }
 
-  claim every level in 0..@nesting { @reserved[level].phase is not :decided(:superseded) }
+  claim every level in 0..@nesting {
+    @reserved[level].phase is not :decided(:superseded | :process_ended)
+  }
   claim if @nesting > 0 and @reserved[@nesting - 1].phase is :reported(:superseded) {
     @nesting >= 2 and @reserved[@nesting - 2].phase is :unwinding
+  }
+
+  claim if @life is :unwound { @nesting == 0 and @stack.slots.is_empty() }
+  claim every level in 0..@nesting {
+    @reserved[level].phase is not :reported(:unhandled | :too_deep | :process_ended)
+      or @life is :abandoned
   }
 
   // No code runs for the fault in the spare place, so nothing is raised above it.
@@ -111,6 +124,8 @@ fn Thread.base_at(self, nesting: Size) -> Size {
 }
 
 pub fn Thread.enter(edit self, frame: Frame) fails Refusal {
+  proved require @life is :alive
+
   if not @is_running() { fail :stopped }
   @stack.push(frame)
 }
@@ -122,6 +137,8 @@ pub fn Thread.leave(edit self) -> Frame fails Refusal {
 }
 
 pub fn Thread.raise(edit self, fault: Fault) fails Refusal {
+  proved require @life is :alive
+
   if not @is_running() { fail :stopped }
   is_too_deep = @nesting == @reserved.size - 1
   @fault_count += 1
@@ -241,10 +258,12 @@ table phase_after(role: Role, answer: Answer) -> Phase {
 // Makes one move, and returns none if the caller has no part in it. An outside handler's turn is
 // left to `offer` and `check_wait`.
 pub fn Thread.step(edit self) -> Step? {
+  proved require @life is not :abandoned
+
   claim is_orderly(old @stack.slots, @stack.slots, result)
 
   if @nesting == 0 {
-    return if @has_ended { :thread_ended } else { :run }
+    return if @life is :unwound { :thread_ended } else { :run }
   }
 
   match @top().phase {
@@ -258,12 +277,17 @@ pub fn Thread.step(edit self) -> Step? {
       :resume
     }
     :reported(:accepted) | :unwinding => @unwind()
-    :reported(:superseded | :unhandled | :too_deep | :process_ended) => @give_up()
+    :reported(:superseded) => {
+      @nesting -= 1
+      none
+    }
+    :reported(:unhandled | :too_deep | :process_ended) => @give_up()
   }
 }
 
 // Gives up the fault on top, after reporting it if that hasn't been done. No frame is touched.
 pub fn Thread.give_up(edit self) -> Step? {
+  @life = :abandoned
   if @nesting == 0 { return :process_ended }
   match @top().phase {
     :offering(_) | :waiting(_) | :searching | :in_handler => @report(:process_ended)
@@ -322,6 +346,7 @@ fn Thread.report(edit self, outcome: Outcome) -> Step {
   proved require @top().phase == Phase.decided(outcome)
     or (outcome is :process_ended and @top().is_undecided())
 
+  if outcome is :unhandled | :too_deep | :process_ended { @life = :abandoned }
   @top().phase = :reported(outcome)
   :decided(outcome)
 }
@@ -353,7 +378,7 @@ fn Thread.unwind(edit self) -> Step? {
 
   if level == 0 {
     @nesting = 0
-    @has_ended = true
+    @life = :unwound
     return :thread_ended
   }
 
