@@ -278,6 +278,8 @@ pub fn Kernel.reply(edit self, request: Request, answer: Answer, now: Duration) 
 // start, and mustn't go backward.
 pub fn Kernel.step(edit self, thread: ThreadId, now: Duration) -> Step fails Refusal {
   spec before = (old self).slots(thread)
+  spec was = (old self).state(thread)
+  spec was_alive = (old self).is_thread_alive(thread)
 
   claim fails == not (old self).threads.has(thread.id)
 
@@ -286,6 +288,16 @@ pub fn Kernel.step(edit self, thread: ThreadId, now: Duration) -> Step fails Ref
 
   // A cleanup is called for exactly when its frame is unwound, and frames go innermost first.
   claim if succeeds { is_orderly(before, @slots(thread), result) }
+
+  // The frames in line are asked from the innermost out, and all before the process handler.
+  claim if succeeds {
+    match result {
+      :call_handler(frame, _) => @state(thread).has_asked_next(was, frame)
+      :send(request) => request.role is :debugger or was.has_no_frame_in_line()
+      :decided(:unhandled) => not was_alive or was.has_no_frame_in_line()
+      else => true
+    }
+  }
 
   // A thread that ends has no frames left. It ends in no other way, except with its process.
   claim if succeeds and result is :thread_ended { @slots(thread).is_empty() }
@@ -338,10 +350,17 @@ pub fn Kernel.step(edit self, thread: ThreadId, now: Duration) -> Step fails Ref
   loop {
     decreases @threads.at(thread.id).moves_left()
     invariant if (old self).overdue_role(thread, now) is some(role) {
-      identical(self, old self) or (@is_thread_alive(thread) and @state(thread).is_past(role))
+      identical(self, old self) or @state(thread).is_past(role)
     }
 
     invariant @is_thread_alive(thread) == (old self).is_thread_alive(thread)
+    invariant identical(self, old self)
+      or if was_alive and was.is_searching() {
+        @state(thread).has_same_line(was)
+      } else {
+        not was_alive or @state(thread).phase() is some(:unwinding)
+      }
+
     invariant is_orderly(before, @slots(thread), none)
     invariant if (old self).state(thread).phase() is some(:decided(_)) { identical(self, old self) }
     invariant (old self).state(thread).has_accepted_fault()
@@ -369,9 +388,32 @@ pub fn Kernel.record(self, thread: ThreadId) -> Record fails Refusal {
 fn Kernel.advance(edit self, thread: ThreadId, process: ProcessId, now: Duration) -> Step? {
   require @threads.has(thread.id)
 
+  proved require process == @state(thread).process
+
+  spec was = (old self).state(thread)
+  spec was_alive = (old self).is_thread_alive(thread)
+
+  claim @threads.has(thread.id) and @state(thread).process == process
   claim is_orderly((old self).slots(thread), @slots(thread), result)
-  claim if result is none {
-    @state(thread).moves_left() < (old self).state(thread).moves_left()
+  claim if result is none { @state(thread).moves_left() < was.moves_left() }
+
+  claim if result is none { @is_thread_alive(thread) == was_alive }
+  claim if result is none and was_alive {
+    if was.is_searching() {
+      @state(thread).has_same_line(was)
+    } else {
+      @state(thread).phase() is some(:unwinding)
+    }
+  }
+
+  claim match result {
+    some(:call_handler(frame, _)) =>
+      was_alive and was.is_searching() and @state(thread).has_asked_next(was, frame)
+    some(:send(request)) =>
+      was_alive and was.is_searching() and (request.role is :debugger or was.has_no_frame_in_line())
+    some(:decided(:unhandled)) =>
+      was.phase() is some(:decided(:unhandled)) and (not was_alive or was.has_no_frame_in_line())
+    else => true
   }
 
   if not @is_process_alive(process) or @threads.at(thread.id).life is :abandoned {

@@ -2,6 +2,8 @@
 
 must only panic explicitly
 
+part rules/line
+
 import ./faults { ProcessId, ThreadId }
 import ./protocol {
   Answer, Fault, Landing, NestingLimit, Outcome, OutsideHandler, Refusal, Request, Role, Step,
@@ -70,7 +72,9 @@ pub type Thread {
   fault_count: Size = 0,
   pub readonly life: Life = :alive,
 } where nesting <= reserved.size and reserved.size >= 2
-  claim every level in 0..@nesting { @reserved[level].fits(@stack.slots.size) }
+  claim every level in 0..@nesting {
+    @reserved[level].fits(@stack.slots.size, @life is :abandoned)
+  }
   claim every level in 0..@nesting {
     every outer in 0..level { @reserved[outer].base <= @reserved[level].base }
   }
@@ -100,6 +104,13 @@ pub type Thread {
   // No code runs for the fault in the spare place, so nothing is raised above it.
   claim if @nesting == @reserved.size {
     @reserved[@nesting - 1].phase is :decided(:too_deep) | :reported(:too_deep)
+  }
+
+  // The chain leads through just the frames that are in line, until the thread is abandoned.
+  claim if @life is :alive { are_frames_linked(@stack.slots, @reserved, @nesting) }
+  claim if @life is :alive { is_next_linked(@stack, @reserved, @nesting) }
+  claim if @life is :alive {
+    every level in 0..@nesting { is_fault_linked(@stack.slots, @reserved, level) }
   }
 
 pub fn Thread.new(process: ProcessId, max_nesting: NestingLimit) -> Thread {
@@ -357,12 +368,12 @@ fn Thread.unwind(edit self) -> Step? {
   require @nesting > 0
   proved require @phase() is some(:reported(:accepted) | :unwinding)
 
+  level = @nesting - 1
+  outer_base = @base_at(level)
+
   // A fault in a cleanup is offered to the accepting frame, and not to the frames inside it.
   keep = @top().keep
   @stack.rewind_chain(keep)
-
-  level = @nesting - 1
-  outer_base = @base_at(level)
   cleanup = @stack.unwind(max(keep, outer_base))
   @reserved[level].base = @stack.height()
   @reserved[level].phase = :unwinding
@@ -403,10 +414,14 @@ spec fn Dispatch.is_undecided(self) -> Bool {
 }
 
 // Every height that the dispatch may still use is within a stack of this height.
-spec fn Dispatch.fits(self, height: Int) -> Bool {
+spec fn Dispatch.fits(self, height: Int, is_abandoned: Bool) -> Bool {
   @keep <= @base <= height
     and (@phase is :unwinding | :in_cleanup or (@first <= @base and @last <= @base))
+    and (@phase is :in_handler | :in_cleanup or is_abandoned or @base == height)
     and (@phase is not :offering(_) | :waiting(_) | :searching or @base == height)
+    and (@keep == 0 or (@keep == @last and @last_reply is :answered(:accept)))
+    and (@keep == 0 or not @is_undecided())
+    and (@phase is not :in_handler or @last > 0)
 }
 
 // Each move that the caller has no part in makes this smaller.
