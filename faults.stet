@@ -9,6 +9,7 @@ must only panic explicitly
 import idmap { Id, IdMap }
 import ./protocol
 import ./record
+import ./rules/history { History }
 import ./stack { Slot }
 import ./thread { Thread, is_orderly }
 
@@ -77,6 +78,11 @@ pub type Kernel {
     step,
   ] { identical(@threads, old @threads) }
 
+  // No other call writes in a thread's history.
+  claim every pub method except [remove_thread, raise, answer, reply, step] {
+    every thread: ThreadId { @history(thread) == (old self).history(thread) }
+  }
+
   // No other call ends a process.
   claim every pub method except [step, remove_process] {
     every process: ProcessId {
@@ -134,6 +140,12 @@ pub fn Kernel.add_thread(edit self, process: ProcessId) -> ThreadId fails Refusa
 // Forgets a thread that has ended, or has left all its frames. It's refused while that would lose a
 // cleanup or the report of a fault.
 pub fn Kernel.remove_thread(edit self, thread: ThreadId) fails Refusal {
+  // No fault's report is lost, and nor is a live thread's cleanup.
+  claim if succeeds {
+    (old self).history(thread).is_all_reported()
+      and (not (old self).is_thread_alive(thread) or (old self).slots(thread).is_empty())
+  }
+
   claim @keeps_other_threads(old self, thread)
 
   found = @threads.get(thread.id) else fail :no_such_thread
@@ -210,6 +222,14 @@ pub fn Kernel.leave(edit self, thread: ThreadId) -> Frame fails Refusal {
 
 // The thread faults, in its own code, a handler or a cleanup, and is stopped. Call `step` next.
 pub fn Kernel.raise(edit self, thread: ThreadId, fault: Fault) fails Refusal {
+  spec was = (old self).state(thread)
+
+  claim if succeeds {
+    @history(thread) == was.history.raised(fault, was.newest(), was.nesting)
+      and @state(thread).newest() is some(number)
+      and number == @history(thread).accounts.size
+  }
+
   claim if succeeds {
     (@state(thread).phase() is some(:decided(:too_deep)))
       == ((old self).state(thread).nesting >= @max_nesting)
@@ -228,6 +248,19 @@ pub fn Kernel.raise(edit self, thread: ThreadId, fault: Fault) fails Refusal {
 
 // The handler that `step` called for returns.
 pub fn Kernel.answer(edit self, thread: ThreadId, answer: Answer) fails Refusal {
+  spec history = (old self).history(thread)
+
+  // It's taken as a frame's answer to the latest fault that's still open, and to no other.
+  claim if succeeds {
+    (old self).state(thread).newest() is some(number)
+      and history.of(number).outcome is none
+      and history.of(number).awaited() is some(:frame(_))
+      and @history(thread) == history.heard(number, :answered(answer))
+      and every later in number + 1..=history.accounts.size {
+        history.of(later).outcome is not none
+      }
+  }
+
   claim @keeps_other_threads(old self, thread)
 
   claim never allocates
@@ -255,6 +288,15 @@ pub fn Kernel.finish_cleanup(edit self, thread: ThreadId) fails Refusal {
 // An outside handler answers. It's refused from the deadline on, and if the server has ended,
 // whether or not `step` has noticed yet.
 pub fn Kernel.reply(edit self, request: Request, answer: Answer, now: Duration) fails Refusal {
+  spec history = (old self).history(request.thread)
+
+  // It's taken as this server's answer to this fault, and to no other.
+  claim if succeeds {
+    history.of(request.number).outcome is none
+      and history.of(request.number).awaited() == some(Party.outside(request.role, request.server))
+      and @history(request.thread) == history.heard(request.number, :answered(answer))
+  }
+
   claim if now >= request.deadline or not (old self).is_thread_alive(request.server) { fails }
   claim if succeeds {
     (old self).state(request.thread).phase() is some(:waiting(wait))
@@ -285,6 +327,15 @@ pub fn Kernel.step(edit self, thread: ThreadId, now: Duration) -> Step fails Ref
 
   // No frame is unwound until a handler has accepted the fault.
   claim if @slots(thread) != before { (old self).state(thread).has_accepted_fault() }
+
+  // Only `answer` and `reply` put an answer in a fault's history.
+  claim @history(thread).has_no_new_answer((old self).history(thread))
+
+  // Each fault is reported once, by `:decided`, and none is still open when its thread is done.
+  claim if succeeds { @state(thread).has_reported(was, result) }
+  claim if succeeds and (@state(thread).nesting == 0 or result is :thread_ended | :process_ended) {
+    @history(thread).is_all_reported()
+  }
 
   // A cleanup is called for exactly when its frame is unwound, and frames go innermost first.
   claim if succeeds { is_orderly(before, @slots(thread), result) }
@@ -361,6 +412,8 @@ pub fn Kernel.step(edit self, thread: ThreadId, now: Duration) -> Step fails Ref
         not was_alive or @state(thread).phase() is some(:unwinding)
       }
 
+    invariant @history(thread).has_no_new_answer(was.history)
+    invariant @history(thread).has_reported_only(was.history, 0)
     invariant is_orderly(before, @slots(thread), none)
     invariant if (old self).state(thread).phase() is some(:decided(_)) { identical(self, old self) }
     invariant (old self).state(thread).has_accepted_fault()
@@ -396,6 +449,23 @@ fn Kernel.advance(edit self, thread: ThreadId, process: ProcessId, now: Duration
   claim @threads.has(thread.id) and @state(thread).process == process
   claim is_orderly((old self).slots(thread), @slots(thread), result)
   claim if result is none { @state(thread).moves_left() < was.moves_left() }
+
+  claim @history(thread).has_no_new_answer(was.history)
+  claim @state(thread).has_reported(was, result)
+  claim if (old self).overdue_role(thread, now) is some(role) {
+    result is none and @state(thread).is_past(role)
+  }
+
+  claim every role: Role {
+    if was_alive and was.is_past(role) {
+      match result {
+        none => @state(thread).is_past(role)
+        some(:call_handler(_, _)) => role is :debugger
+        some(:send(request)) => Int(request.role) > Int(role)
+        else => result is some(:decided(:unhandled))
+      }
+    }
+  }
 
   claim if result is none { @is_thread_alive(thread) == was_alive }
   claim if result is none and was_alive {
@@ -465,6 +535,10 @@ spec fn Kernel.state(self, thread: ThreadId) -> Thread {
 
 spec fn Kernel.slots(self, thread: ThreadId) -> [Slot] {
   if @threads.get(thread.id) is some(found) { found.stack.slots } else { [] }
+}
+
+spec fn Kernel.history(self, thread: ThreadId) -> History {
+  if @threads.get(thread.id) is some(found) { found.history } else { History {} }
 }
 
 spec fn Kernel.keeps_other_threads(self, before: Kernel, thread: ThreadId) -> Bool {
