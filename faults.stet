@@ -333,6 +333,10 @@ pub fn Kernel.step(edit self, thread: ThreadId, now: Duration) -> Step fails Ref
 
   // Each fault is reported once, by `:decided`, and none is still open when its thread is done.
   claim if succeeds { @state(thread).has_reported(was, result) }
+  claim if succeeds {
+    (result is :decided(_)) == (@state(thread).phase() is some(:reported(_)))
+  }
+
   claim if succeeds and (@state(thread).nesting == 0 or result is :thread_ended | :process_ended) {
     @history(thread).is_all_reported()
   }
@@ -433,6 +437,14 @@ pub fn Kernel.step(edit self, thread: ThreadId, now: Duration) -> Step fails Ref
 // Returns the record of a fault. Call it when `step` says `:decided`, and before the thread's next
 // step. It's a call of its own because it allocates, which dispatch never does.
 pub fn Kernel.record(self, thread: ThreadId) -> Record fails Refusal {
+  claim succeeds == (@threads.has(thread.id) and @state(thread).phase() is some(:reported(_)))
+
+  // The record says just what happened.
+  claim if succeeds {
+    @state(thread).newest() == some(result.number)
+      and @history(thread).of(result.number).is_told_by(result)
+  }
+
   found = @threads.get(thread.id) else fail :no_such_thread
   found.record()
 }
@@ -452,6 +464,10 @@ fn Kernel.advance(edit self, thread: ThreadId, process: ProcessId, now: Duration
 
   claim @history(thread).has_no_new_answer(was.history)
   claim @state(thread).has_reported(was, result)
+  claim if result is some(step) {
+    (step is :decided(_)) == (@state(thread).phase() is some(:reported(_)))
+  }
+
   claim if (old self).overdue_role(thread, now) is some(role) {
     result is none and @state(thread).is_past(role)
   }

@@ -45,15 +45,27 @@ pub fn Stack.take_handler(edit self) -> Frame? {
   slot.frame
 }
 
-// Returns the frames that the chain passes through, from the height `first` down to `last`.
-pub fn Stack.handlers_between(self, first: Size, last: Size) -> List<Frame> {
+// Returns the frames that the chain passes through, from the height `first` down to `last`. `path`
+// has their heights.
+pub fn Stack.handlers_between(
+  self,
+  first: Size,
+  last: Size,
+  path: ProofOnly<List<Size>>,
+) -> List<Frame> {
   require first <= @slots.size and last > 0
+  proved require is_path(@slots, path, first, last)
 
+  claim result.size == path.size
+  claim every index, height in path { result[index] == @slots[height - 1].frame }
   claim terminates
 
   var frames = List<Frame>(), height = first
   while height >= last {
     decreases height
+    invariant frames.size <= path.size
+    invariant if frames.size < path.size { height == path[frames.size] } else { height < last }
+    invariant every index, frame in frames { frame == @slots[path[index] - 1].frame }
 
     slot = @slots[height - 1]
     frames.push(slot.frame)
@@ -85,4 +97,14 @@ pub fn Stack.unwind(edit self, floor: Size) -> Frame? {
 
   @slots.truncate(floor)
   none
+}
+
+// Whether these are the heights that the chain passes through, from `first` down to `last`.
+pub spec fn is_path(slots: [Slot], path: [Size], first: Int, last: Int) -> Bool {
+  path.size > 0
+    and path[0] == first
+    and path[path.size - 1] == last
+    and 0 < last <= first <= slots.size
+    and every height in path { last <= height <= first }
+    and every index in 1..path.size { path[index] == slots[path[index - 1] - 1].outer }
 }

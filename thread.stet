@@ -2,7 +2,7 @@
 
 must only panic explicitly
 
-part rules/accounts, rules/line
+part rules/accounts, rules/line, rules/notes
 
 import ./faults { ProcessId, ThreadId }
 import ./protocol {
@@ -10,7 +10,7 @@ import ./protocol {
 }
 import ./record { Entry, Party, Record, Reply }
 import ./rules/history { Account, History }
-import ./stack { Frame, Slot, Stack }
+import ./stack { Frame, Slot, Stack, is_path }
 
 pub type Phase =
   | offering(Role)
@@ -116,6 +116,11 @@ pub type Thread {
   claim @history.accounts.size == @fault_count
   claim are_faults_accounted_for(@reserved, @nesting, @history)
   claim is_no_fault_lost(@reserved, @nesting, @history)
+  claim every level in 0..@nesting {
+    @reserved[level].is_being_unwound()
+      or @reserved[level].has_true_notes(@history.of(@reserved[level].number), @stack.slots)
+  }
+
   claim every level in 0..@nesting {
     @reserved[level].phase is :reported(:superseded)
       or every outer in 0..level { @reserved[outer].number < @reserved[level].number }
@@ -332,13 +337,21 @@ pub fn Thread.give_up(edit self) -> Step? {
 
 // Returns the record of the fault that the last step decided.
 pub fn Thread.record(self) -> Record fails Refusal {
+  claim succeeds == (@phase() is some(:reported(_)))
+  claim if succeeds {
+    @newest() == some(result.number) and @history.of(result.number).is_told_by(result)
+  }
+
   some(:reported(outcome)) = @phase() else fail :no_record
   top = @top()
+  spec account = @history.of(top.number)
   var entries = List<Entry>()
   top.add_turn(edit entries, :debugger)
   if top.last > 0 {
-    frames = @stack.handlers_between(top.first, top.last)
+    frames = @stack.handlers_between(top.first, top.last, proof_only(account.heights))
     for index, frame in frames {
+      invariant entries == account.entries[..top.frames_start() + index]
+
       reply: Reply = if index == frames.size - 1 { top.last_reply } else { :answered(:pass) }
       entries.push(Entry { party: :frame(frame), reply })
     }
@@ -357,7 +370,7 @@ fn Dispatch.add_turn(self, edit entries: List<Entry>, role: Role) {
 
 fn Thread.ask_next_frame(edit self) -> Step? {
   require @nesting > 0
-  proved require @phase() is some(:searching)
+  proved require @life is :alive and @phase() is some(:searching)
 
   height = @stack.next_handler
   frame = @stack.take_handler() else {
@@ -390,6 +403,8 @@ fn Thread.report(edit self, outcome: Outcome) -> Step {
 fn Thread.unwind(edit self) -> Step? {
   require @nesting > 0
   proved require @phase() is some(:reported(:accepted) | :unwinding)
+
+  claim is_orderly(old @stack.slots, @stack.slots, result)
 
   level = @nesting - 1
   outer_base = @base_at(level)

@@ -5,7 +5,7 @@
 // The dispatcher's own state is then proved to agree with it.
 
 import ../protocol { Fault, Outcome }
-import ../record { Entry, Party, Reply }
+import ../record { Entry, Party, Record, Reply }
 import ../stack { Frame }
 
 pub spec data Account {
@@ -13,7 +13,7 @@ pub spec data Account {
   during: Size?,
   level: Int,  // How many faults its thread was already dispatching.
   entries: List<Entry> = [],
-  heights: List<Int> = [],   // Those of the frames in `entries`.
+  heights: List<Size> = [],  // Those of the frames in `entries`.
   outcome: Outcome? = none,  // None until a step has reported it.
 }
 
@@ -22,7 +22,7 @@ pub spec fn Account.asked(self, party: Party) -> Account {
   Account { ..self, entries: @entries + [Entry { party, reply: :interrupted }] }
 }
 
-pub spec fn Account.asked_frame(self, frame: Frame, height: Int) -> Account {
+pub spec fn Account.asked_frame(self, frame: Frame, height: Size) -> Account {
   Account { ..@asked(:frame(frame)), heights: @heights + [height] }
 }
 
@@ -38,6 +38,13 @@ pub spec fn Account.last_reply(self) -> Reply? { @entries.last()?.reply }
 // The party that has been asked and not heard from.
 pub spec fn Account.awaited(self) -> Party? {
   if @entries.last() is some(Entry { party, reply: :interrupted }) { party } else { none }
+}
+
+pub spec fn Account.is_told_by(self, record: Record) -> Bool {
+  record.fault == @fault
+    and record.during == @during
+    and record.entries == @entries
+    and some(record.outcome) == @outcome
 }
 
 // A thread's accounts, by the number of their fault.
@@ -67,7 +74,7 @@ pub spec fn History.asked(self, number: Int, party: Party) -> History {
   @updated(number, @of(number).asked(party))
 }
 
-pub spec fn History.asked_frame(self, number: Int, frame: Frame, height: Int) -> History {
+pub spec fn History.asked_frame(self, number: Int, frame: Frame, height: Size) -> History {
   require @has(number)
 
   @updated(number, @of(number).asked_frame(frame, height))

@@ -1,0 +1,60 @@
+// How a fault's fixed-size notes, from which its record is made, agree with its account. None of
+// this is compiled.
+
+part of thread
+
+// Where the frames' entries start in the record.
+spec fn Dispatch.frames_start(self) -> Int { Int(@turns[0] is not none) }
+
+spec fn Dispatch.has_true_notes(self, account: Account, slots: [Slot]) -> Bool {
+  @has_no_early_notes() and @has_true_turns(account) and @has_true_frames(account, slots)
+}
+
+// Nothing is noted of those whose turn hasn't come.
+spec fn Dispatch.has_no_early_notes(self) -> Bool {
+  match @phase {
+    :offering(role) => @is_blank_after(role) and @turns[Int(role)] is none
+    :waiting(wait) => @is_blank_after(wait.role)
+      and @turns[Int(wait.role)] == some(Turn { server: wait.server, reply: :interrupted })
+    :searching =>
+      @turns[1] is none and @turns[2] is none and (@last == 0 or @last_reply is :answered(:pass))
+    :in_handler => @turns[1] is none and @turns[2] is none
+    else => true
+  }
+}
+
+spec fn Dispatch.is_blank_after(self, role: Role) -> Bool {
+  match role {
+    :debugger => @last == 0 and @turns[1] is none and @turns[2] is none
+    :process_handler => @turns[2] is none
+    :system_handler => true
+  }
+}
+
+spec fn Dispatch.has_true_turns(self, account: Account) -> Bool {
+  frames_end = @frames_start() + account.heights.size
+  account.entries.size == frames_end + Int(@turns[1] is not none) + Int(@turns[2] is not none)
+    and @is_turn_at(:debugger, account, 0)
+    and @is_turn_at(:process_handler, account, frames_end)
+    and @is_turn_at(:system_handler, account, account.entries.size - 1)
+}
+
+spec fn Dispatch.is_turn_at(self, role: Role, account: Account, index: Int) -> Bool {
+  turn = @turns[Int(role)] else return true
+  account.entries.get(index)
+    == some(Entry { party: :outside(role, turn.server), reply: turn.reply })
+}
+
+spec fn Dispatch.has_true_frames(self, account: Account, slots: [Slot]) -> Bool {
+  opaque
+
+  if @last == 0 { return account.heights.is_empty() }
+  is_path(slots, account.heights, @first, @last)
+    and @frames_start() + account.heights.size <= account.entries.size
+    and every index, height in account.heights {
+      account.entries[@frames_start() + index] == Entry {
+        party: :frame(slots[height - 1].frame),
+        reply: if index == account.heights.size - 1 { @last_reply } else { :answered(:pass) },
+      }
+    }
+}
