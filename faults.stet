@@ -328,6 +328,16 @@ pub fn Kernel.step(edit self, thread: ThreadId, now: Duration) -> Step fails Ref
   // No frame is unwound until a handler has accepted the fault.
   claim if @slots(thread) != before { (old self).state(thread).has_accepted_fault() }
 
+  // An unwind goes as far as the frame that accepted, and no further. Nothing else cleans up or
+  // lands.
+  claim if succeeds {
+    if was_alive and was.is_unwinding() {
+      @state(thread).has_unwound(was, result)
+    } else {
+      result is not :call_cleanup(_) | :land(_) | :decided(:superseded)
+    }
+  }
+
   // Only `answer` and `reply` put an answer in a fault's history.
   claim @history(thread).has_no_new_answer((old self).history(thread))
 
@@ -418,6 +428,11 @@ pub fn Kernel.step(edit self, thread: ThreadId, now: Duration) -> Step fails Ref
 
     invariant @history(thread).has_no_new_answer(was.history)
     invariant @history(thread).has_reported_only(was.history, 0)
+    invariant if was_alive { @state(thread).is_unwinding() == was.is_unwinding() }
+    invariant if was.is_unwinding() and was_alive {
+      @state(thread).leading_fault() == was.leading_fault() and @history(thread) == was.history
+    }
+
     invariant is_orderly(before, @slots(thread), none)
     invariant if (old self).state(thread).phase() is some(:decided(_)) { identical(self, old self) }
     invariant (old self).state(thread).has_accepted_fault()
@@ -464,6 +479,15 @@ fn Kernel.advance(edit self, thread: ThreadId, process: ProcessId, now: Duration
 
   claim @history(thread).has_no_new_answer(was.history)
   claim @state(thread).has_reported(was, result)
+  claim if was_alive and was.is_unwinding() {
+    @state(thread).has_unwound(was, result)
+      and (result is not none or @history(thread) == was.history)
+  } else {
+    result is not some(:call_cleanup(_) | :land(_) | :decided(:superseded))
+      and @slots(thread) == (old self).slots(thread)
+  }
+
+  claim if result is none and was_alive { @state(thread).is_unwinding() == was.is_unwinding() }
   claim if result is some(step) {
     (step is :decided(_)) == (@state(thread).phase() is some(:reported(_)))
   }

@@ -6,7 +6,7 @@
 
 import ../protocol { Fault, Outcome }
 import ../record { Entry, Party, Record, Reply }
-import ../stack { Frame }
+import ../stack { Frame, Slot }
 
 pub spec data Account {
   fault: Fault,
@@ -38,6 +38,17 @@ pub spec fn Account.last_reply(self) -> Reply? { @entries.last()?.reply }
 // The party that has been asked and not heard from.
 pub spec fn Account.awaited(self) -> Party? {
   if @entries.last() is some(Entry { party, reply: :interrupted }) { party } else { none }
+}
+
+// The height of the frame that was asked last, or 0 if that was an outside handler.
+pub spec fn Account.last_height(self) -> Int {
+  if @entries.last()?.party is some(:frame(_)) { @heights.last() else 0 } else { 0 }
+}
+
+// Whether the last one asked is still on this stack, or is an outside handler.
+pub spec fn Account.is_last_on(self, slots: [Slot]) -> Bool {
+  some(:frame(frame)) = @entries.last()?.party else return true
+  0 < @last_height() <= slots.size and slots[@last_height() - 1].frame == frame
 }
 
 pub spec fn Account.is_told_by(self, record: Record) -> Bool {
