@@ -6,12 +6,15 @@
 pub module
 must only panic explicitly
 
+part proofs/moves
+
 import idmap { Id, IdMap }
 import ./protocol
 import ./record
 import ./rules/history { History }
+import ./rules/search { Chain, Move, Seat, place_after, place_of }
 import ./stack { Slot }
-import ./thread { Thread, is_orderly }
+import ./thread { Phase, Thread, Wait, is_orderly }
 
 pub type Answer = protocol.Answer
 pub type Cause = protocol.Cause
@@ -354,6 +357,13 @@ pub fn Kernel.step(edit self, thread: ThreadId, now: Duration) -> Step fails Ref
   // A cleanup is called for exactly when its frame is unwound, and frames go innermost first.
   claim if succeeds { is_orderly(before, @slots(thread), result) }
 
+  // A search asks the next in the chain who can answer, and notes each that it passes over.
+  claim if succeeds and (old self).next_move(thread, now) is some(move) {
+    @state(thread).has_made(move, was, result)
+  }
+
+  claim if succeeds and result is :send(request) { @state(thread).awaited(thread) == some(request) }
+
   // The frames in line are asked from the innermost out, and all before the process handler.
   claim if succeeds {
     match result {
@@ -414,38 +424,12 @@ pub fn Kernel.step(edit self, thread: ThreadId, now: Duration) -> Step fails Ref
   process = @threads.get(thread.id)?.process else fail :no_such_thread
   loop {
     decreases @threads.at(thread.id).moves_left()
-    invariant if (old self).overdue_role(thread, now) is some(role) {
-      identical(self, old self) or @state(thread).is_past(role)
-    }
+    invariant identical(self, old self) or @has_moved(old self, thread, now, none)
 
-    invariant @is_thread_alive(thread) == (old self).is_thread_alive(thread)
-    invariant identical(self, old self)
-      or if was_alive and was.is_searching() {
-        @state(thread).has_same_line(was)
-      } else {
-        not was_alive or @state(thread).phase() is some(:unwinding)
-      }
-
-    invariant @history(thread).has_no_new_answer(was.history)
-    invariant @history(thread).has_reported_only(was.history, 0)
-    invariant if was_alive { @state(thread).is_unwinding() == was.is_unwinding() }
-    invariant if was.is_unwinding() and was_alive {
-      @state(thread).leading_fault() == was.leading_fault() and @history(thread) == was.history
-    }
-
-    invariant is_orderly(before, @slots(thread), none)
-    invariant if (old self).state(thread).phase() is some(:decided(_)) { identical(self, old self) }
-    invariant (old self).state(thread).has_accepted_fault()
-      or (@slots(thread) == before
-        and (not @is_thread_alive(thread) or not @state(thread).is_unwinding()))
-
-    step = @advance(thread, process, now) else continue
-    if step is :decided(:unhandled | :too_deep)
-        and edit @processes.get(process.id) is some(faulting) {
-      faulting.has_ended = true
-    }
-
-    return step
+    spec middle = self
+    move = @advance(thread, process, now)
+    proof moves_join(old self, middle, self, thread, now, move)
+    if move is some(step) { return step }
   }
 }
 
@@ -467,80 +451,88 @@ pub fn Kernel.record(self, thread: ThreadId) -> Record fails Refusal {
 // Makes one move, and returns none if the caller has no part in it.
 fn Kernel.advance(edit self, thread: ThreadId, process: ProcessId, now: Duration) -> Step? {
   require @threads.has(thread.id)
-
   proved require process == @state(thread).process
 
-  spec was = (old self).state(thread)
-  spec was_alive = (old self).is_thread_alive(thread)
-
-  claim @threads.has(thread.id) and @state(thread).process == process
-  claim is_orderly((old self).slots(thread), @slots(thread), result)
-  claim if result is none { @state(thread).moves_left() < was.moves_left() }
-
-  claim @history(thread).has_no_new_answer(was.history)
-  claim @state(thread).has_reported(was, result)
-  claim if was_alive and was.is_unwinding() {
-    @state(thread).has_unwound(was, result)
-      and (result is not none or @history(thread) == was.history)
-  } else {
-    result is not some(:call_cleanup(_) | :land(_) | :decided(:superseded))
-      and @slots(thread) == (old self).slots(thread)
-  }
-
-  claim if result is none and was_alive { @state(thread).is_unwinding() == was.is_unwinding() }
-  claim if result is some(step) {
-    (step is :decided(_)) == (@state(thread).phase() is some(:reported(_)))
-  }
-
-  claim if (old self).overdue_role(thread, now) is some(role) {
-    result is none and @state(thread).is_past(role)
-  }
-
-  claim every role: Role {
-    if was_alive and was.is_past(role) {
-      match result {
-        none => @state(thread).is_past(role)
-        some(:call_handler(_, _)) => role is :debugger
-        some(:send(request)) => Int(request.role) > Int(role)
-        else => result is some(:decided(:unhandled))
-      }
-    }
-  }
-
-  claim if result is none { @is_thread_alive(thread) == was_alive }
-  claim if result is none and was_alive {
-    if was.is_searching() {
-      @state(thread).has_same_line(was)
-    } else {
-      @state(thread).phase() is some(:unwinding)
-    }
-  }
-
-  claim match result {
-    some(:call_handler(frame, _)) =>
-      was_alive and was.is_searching() and @state(thread).has_asked_next(was, frame)
-    some(:send(request)) =>
-      was_alive and was.is_searching() and (request.role is :debugger or was.has_no_frame_in_line())
-    some(:decided(:unhandled)) =>
-      was.phase() is some(:decided(:unhandled)) and (not was_alive or was.has_no_frame_in_line())
-    else => true
-  }
+  claim @has_moved(old self, thread, now, result)
 
   if not @is_process_alive(process) or @threads.at(thread.id).life is :abandoned {
-    return @threads.at(thread.id).give_up()
+    return @give_up(thread, process)
   }
 
   match @threads.at(thread.id).phase() {
-    some(:offering(role)) => {
-      handler = @handler_for(process, role)
-      is_server_alive = handler is some(found) and @is_thread_alive(found.server)
-      @threads.at(thread.id).offer(thread, role, handler, is_server_alive, now)
-    }
-    some(:waiting(wait)) => {
-      is_server_alive = @is_thread_alive(wait.server)
-      @threads.at(thread.id).check_wait(wait, is_server_alive, now)
-    }
-    else => @threads.at(thread.id).step()
+    some(:offering(role)) => @offer(thread, @handler_for(process, role), role, now)
+    some(:waiting(wait)) => @check_wait(thread, wait, now)
+    else => @move_within(thread, process, now)
+  }
+}
+
+fn Kernel.offer(
+  edit self,
+  thread: ThreadId,
+  handler: OutsideHandler?,
+  role: Role,
+  now: Duration,
+) -> Step? {
+  require @threads.has(thread.id)
+  proved require @is_thread_alive(thread) and @state(thread).phase() == some(Phase.offering(role))
+  proved require handler == @handler_for(@state(thread).process, role)
+
+  claim @has_moved(old self, thread, now, result)
+
+  is_server_alive = handler is some(found) and @is_thread_alive(found.server)
+  step = @threads.at(thread.id).offer(thread, role, handler, is_server_alive, now)
+  prove @has_same_chain(old self, thread)
+  prove @searches_rightly(old self, thread, now, step) by { cases role }
+  prove @keeps_line(old self, thread, step)
+  step
+}
+
+fn Kernel.check_wait(edit self, thread: ThreadId, wait: Wait, now: Duration) -> Step? {
+  require @threads.has(thread.id)
+  proved require @is_thread_alive(thread) and @state(thread).phase() == some(Phase.waiting(wait))
+
+  claim @has_moved(old self, thread, now, result)
+
+  is_server_alive = @is_thread_alive(wait.server)
+  @threads.at(thread.id).check_wait(wait, is_server_alive, now)
+}
+
+// Makes a move that involves no outside handler.
+fn Kernel.move_within(edit self, thread: ThreadId, process: ProcessId, now: Duration) -> Step? {
+  require @threads.has(thread.id)
+  proved require process == @state(thread).process and @is_process_alive(process)
+  proved require @state(thread).life is not :abandoned
+  proved require @state(thread).phase() is not some(:offering(_) | :waiting(_))
+
+  claim @has_moved(old self, thread, now, result)
+
+  step = @threads.at(thread.id).step()
+  prove if step is none and (old self).state(thread).is_searching() {
+    @has_same_chain(old self, thread)
+  }
+
+  @end_if_fatal(process, step)
+  prove @searches_rightly(old self, thread, now, step)
+  prove @keeps_line(old self, thread, step)
+  prove @passes_onward(old self, thread, now, step)
+  step
+}
+
+fn Kernel.give_up(edit self, thread: ThreadId, process: ProcessId) -> Step? {
+  require @threads.has(thread.id)
+  proved require process == @state(thread).process and not @is_thread_alive(thread)
+
+  claim every now: Duration { @has_moved(old self, thread, now, result) }
+
+  step = @threads.at(thread.id).give_up()
+  @end_if_fatal(process, step)
+  step
+}
+
+fn Kernel.end_if_fatal(edit self, process: ProcessId, step: Step?) {
+  if step is some(:decided(:unhandled | :too_deep))
+      and edit @processes.get(process.id) is some(faulting) {
+    faulting.has_ended = true
   }
 }
 
@@ -579,6 +571,51 @@ spec fn Kernel.slots(self, thread: ThreadId) -> [Slot] {
 
 spec fn Kernel.history(self, thread: ThreadId) -> History {
   if @threads.get(thread.id) is some(found) { found.history } else { History {} }
+}
+
+// What the next step has to do, if the thread is alive and its fault is yet to be reported.
+spec fn Kernel.next_move(self, thread: ThreadId, now: Duration) -> Move? {
+  opaque
+
+  if not @is_thread_alive(thread) { return none }
+  state = @state(thread)
+  number = try state.newest()
+  account = state.history.of(number)
+  chain = @chain(thread, number)
+  match try state.phase() {
+    :offering(role) => chain.search(place_of(role), account, now)
+    :searching => chain.search(:frames, account, now)
+    :waiting(wait) => if not @is_thread_alive(wait.server) {
+      chain.search(place_after(wait.role), account.heard(:died), now)
+    } else if now >= wait.deadline {
+      chain.search(place_after(wait.role), account.heard(:timed_out), now)
+    } else {
+      Move { step: :wait(wait.deadline), account }
+    }
+    :decided(outcome) => Move { step: :decided(outcome), account: account.reported(outcome) }
+    else => none
+  }
+}
+
+spec fn Kernel.chain(self, thread: ThreadId, number: Size) -> Chain {
+  require @is_thread_alive(thread)
+
+  stack = @state(thread).stack
+  process = @processes.at(@state(thread).process.id)
+  Chain {
+    thread,
+    number,
+    debugger: @seat(process.debugger),
+    frame: stack.slots.get(stack.next_handler - 1)?.frame,
+    height: stack.next_handler,
+    process_handler: @seat(process.handler),
+    system_handler: @seat(@system_handler),
+  }
+}
+
+spec fn Kernel.seat(self, handler: OutsideHandler?) -> Seat? {
+  found = try handler
+  Seat { handler: found, is_alive: @is_thread_alive(found.server) }
 }
 
 spec fn Kernel.keeps_other_threads(self, before: Kernel, thread: ThreadId) -> Bool {

@@ -43,6 +43,20 @@ pub spec fn Thread.awaited(self, id: ThreadId) -> Request? {
   @top().request(id, wait)
 }
 
+pub spec fn Thread.has_changed_only_newest(self, before: Thread) -> Bool {
+  number = @newest() else return false
+  before.newest() == some(number)
+    and @history.accounts.size == before.history.accounts.size
+    and every index, account in @history.accounts {
+      index + 1 == number or account == before.history.accounts[index]
+    }
+}
+
+pub spec fn Thread.has_made(self, move: Move, before: Thread, step: Step) -> Bool {
+  number = @newest() else return false
+  step == move.step and @history.of(number) == move.account and @has_changed_only_newest(before)
+}
+
 // Whether a step has reported the newest fault for the first time if it says so, and else none.
 pub spec fn Thread.has_reported(self, before: Thread, step: Step?) -> Bool {
   some(:decided(outcome)) = step else return @history.has_reported_only(before.history, 0)
@@ -50,6 +64,20 @@ pub spec fn Thread.has_reported(self, before: Thread, step: Step?) -> Bool {
   @history.has_reported_only(before.history, number)
     and before.history.of(number).outcome is none
     and @history.of(number).outcome == some(outcome)
+}
+
+// What every move does about answers and reports.
+pub spec fn Thread.reports_rightly(self, before: Thread, step: Step?) -> Bool {
+  opaque
+
+  @history.has_no_new_answer(before.history)
+    and @has_reported(before, step)
+    and (step is none or (step is some(:decided(_))) == (@phase() is some(:reported(_))))
+    and if before.phase() is some(:decided(outcome)) {
+      step == some(Step.decided(outcome))
+    } else {
+      true
+    }
 }
 
 spec fn Dispatch.reported_outcome(self) -> Outcome? {

@@ -1,0 +1,99 @@
+// The order of asking, written out plainly for `step` to be proved against. None of this is
+// compiled.
+
+import ../faults { ThreadId }
+import ../protocol { OutsideHandler, Request, Role, Step }
+import ../stack { Frame }
+import ./history { Account }
+
+// The places in the chain, in order.
+pub type Place = debugger | frames | process_handler | system_handler | nobody
+
+pub spec fn place_of(role: Role) -> Place {
+  match role {
+    :debugger => :debugger
+    :process_handler => :process_handler
+    :system_handler => :system_handler
+  }
+}
+
+pub spec fn place_after(role: Role) -> Place {
+  match role {
+    :debugger => :frames
+    :process_handler => :system_handler
+    :system_handler => :nobody
+  }
+}
+
+pub spec data Seat { handler: OutsideHandler, is_alive: Bool }
+
+// Everyone who could be asked next about one fault. `frame` is the innermost in line, at `height`.
+pub spec data Chain {
+  thread: ThreadId,
+  number: Size,
+  debugger: Seat?,
+  frame: Frame?,
+  height: Size,
+  process_handler: Seat?,
+  system_handler: Seat?,
+}
+
+// What a step says, and what the fault's account is afterward.
+pub spec data Move { step: Step, account: Account }
+
+// Goes down the chain from this place, as far as the first who can be asked.
+pub spec fn Chain.search(self, from: Place, account: Account, now: Duration) -> Move {
+  match from {
+    :debugger => @from_debugger(account, now)
+    :frames => @from_frames(account, now)
+    :process_handler => @from_process_handler(account, now)
+    :system_handler => @from_system_handler(account, now)
+    :nobody => unhandled(account)
+  }
+}
+
+spec fn Chain.from_debugger(self, account: Account, now: Duration) -> Move {
+  @send(:debugger, @debugger, account, now)
+    else @from_frames(@skip(:debugger, @debugger, account), now)
+}
+
+spec fn Chain.from_frames(self, account: Account, now: Duration) -> Move {
+  frame = @frame else return @from_process_handler(account, now)
+  Move { step: :call_handler(frame, account.fault), account: account.asked_frame(frame, @height) }
+}
+
+spec fn Chain.from_process_handler(self, account: Account, now: Duration) -> Move {
+  @send(:process_handler, @process_handler, account, now)
+    else @from_system_handler(@skip(:process_handler, @process_handler, account), now)
+}
+
+spec fn Chain.from_system_handler(self, account: Account, now: Duration) -> Move {
+  @send(:system_handler, @system_handler, account, now)
+    else unhandled(@skip(:system_handler, @system_handler, account))
+}
+
+spec fn unhandled(account: Account) -> Move {
+  Move { step: :decided(:unhandled), account: account.reported(:unhandled) }
+}
+
+// Asks an outside handler, or returns none if there's nobody in its seat who can answer.
+spec fn Chain.send(self, role: Role, seat: Seat?, account: Account, now: Duration) -> Move? {
+  Seat { handler, is_alive } = try seat
+  if not is_alive or handler.server == @thread { return none }
+  request = Request {
+    thread: @thread,
+    number: @number,
+    fault: account.fault,
+    role,
+    server: handler.server,
+    deadline: now + handler.timeout,
+  }
+
+  Move { step: :send(request), account: account.asked(:outside(role, handler.server)) }
+}
+
+// Notes why an outside handler can't answer. One that isn't set gets no entry.
+spec fn Chain.skip(self, role: Role, seat: Seat?, account: Account) -> Account {
+  server = seat?.handler.server else return account
+  account.asked(:outside(role, server)).heard(if server == @thread { :own_fault } else { :died })
+}
