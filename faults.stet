@@ -12,7 +12,7 @@ import idmap { Id, IdMap }
 import ./protocol
 import ./record
 import ./rules/history { History }
-import ./rules/search { Chain, Move, Seat, place_after, place_of }
+import ./rules/search { Chain, Move, Seat, bears_out, is_in_order, place_after, place_of }
 import ./stack { Slot }
 import ./thread { Phase, Thread, Wait, is_orderly }
 
@@ -358,8 +358,14 @@ pub fn Kernel.step(edit self, thread: ThreadId, now: Duration) -> Step fails Ref
   claim if succeeds { is_orderly(before, @slots(thread), result) }
 
   // A search asks the next in the chain who can answer, and notes each that it passes over.
-  claim if succeeds and (old self).next_move(thread, now) is some(move) {
-    @state(thread).has_made(move, was, result)
+  // No other step changes an entry.
+  claim if succeeds {
+    if (old self).next_move(thread, now) is some(move) {
+      @state(thread).has_made(move, was, result)
+    } else {
+      @history(thread).has_same_entries(was.history)
+        and result is not :call_handler(_, _) | :send(_) | :wait(_)
+    }
   }
 
   claim if succeeds and result is :send(request) { @state(thread).awaited(thread) == some(request) }
@@ -442,6 +448,11 @@ pub fn Kernel.record(self, thread: ThreadId) -> Record fails Refusal {
   claim if succeeds {
     @state(thread).newest() == some(result.number)
       and @history(thread).of(result.number).is_told_by(result)
+  }
+
+  // Nobody was asked out of order, or after a taker. The outcome is what the last of them said.
+  claim if succeeds {
+    is_in_order(result.entries) and bears_out(result.entries, result.outcome)
   }
 
   found = @threads.get(thread.id) else fail :no_such_thread

@@ -10,7 +10,7 @@ import ./protocol {
 }
 import ./record { Entry, Party, Record, Reply }
 import ./rules/history { Account, History }
-import ./rules/search { Move }
+import ./rules/search { Move, bears_out, is_in_order, may_go_on, place_of }
 import ./stack { Frame, Slot, Stack, is_path }
 
 pub type Phase =
@@ -117,6 +117,10 @@ pub type Thread {
   claim @history.accounts.size == @fault_count
   claim are_faults_accounted_for(@reserved, @nesting, @history)
   claim is_no_fault_lost(@reserved, @nesting, @history)
+  claim every level in 0..@nesting {
+    @reserved[level].follows_from(@history.of(@reserved[level].number).entries)
+  }
+
   claim every level in 0..@nesting {
     @reserved[level].keeps_acceptor(@history.of(@reserved[level].number), @stack.slots)
   }

@@ -146,8 +146,12 @@ spec fn Kernel.searches_rightly(
 
   require @has_thread_of(before, thread)
 
-  move = before.next_move(thread, now) else return true
   was = before.state(thread)
+  move = before.next_move(thread, now)
+    else return @history(thread).has_same_entries(was.history)
+      and step is not some(:call_handler(_, _) | :send(_) | :wait(_))
+      and (step is not none or @next_move(thread, now) is none)
+
   if step is some(last) {
     @state(thread).has_made(move, was, last)
   } else {

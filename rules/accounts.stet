@@ -102,6 +102,18 @@ spec fn Dispatch.agrees_with(self, account: Account, level: Int) -> Bool {
     }
 }
 
+// Whether those who have been asked so far explain the phase that the fault is in.
+spec fn Dispatch.follows_from(self, entries: [Entry]) -> Bool {
+  opaque
+
+  is_in_order(entries) and match @phase {
+    :offering(role) => may_go_on(entries, place_of(role))
+    :searching => may_go_on(entries, :frames)
+    :decided(outcome) | :reported(outcome) => bears_out(entries, outcome)
+    else => true
+  }
+}
+
 // An accepted fault keeps the frames up to the one that accepted it.
 spec fn Dispatch.keeps_acceptor(self, account: Account, slots: [Slot]) -> Bool {
   @phase is not :decided(:accepted) | :reported(:accepted) | :unwinding | :in_cleanup

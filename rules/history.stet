@@ -118,6 +118,12 @@ pub spec fn History.has_no_new_answer(self, before: History) -> Bool {
   }
 }
 
+pub spec fn History.has_same_entries(self, before: History) -> Bool {
+  @accounts.size == before.accounts.size and every index, account in @accounts {
+    account == Account { ..before.accounts[index], outcome: account.outcome }
+  }
+}
+
 // Whether just the fault with this number has been reported since `before`. Pass 0 for none.
 pub spec fn History.has_reported_only(self, before: History, number: Int) -> Bool {
   @accounts.size == before.accounts.size and every index, account in @accounts {

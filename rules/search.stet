@@ -2,7 +2,8 @@
 // compiled.
 
 import ../faults { ThreadId }
-import ../protocol { OutsideHandler, Request, Role, Step }
+import ../protocol { Outcome, OutsideHandler, Request, Role, Step }
+import ../record { Entry, Party }
 import ../stack { Frame }
 import ./history { Account }
 
@@ -22,6 +23,45 @@ pub spec fn place_after(role: Role) -> Place {
     :debugger => :frames
     :process_handler => :system_handler
     :system_handler => :nobody
+  }
+}
+
+spec fn place_in_chain(party: Party) -> Place {
+  match party {
+    :frame(_) => :frames
+    :outside(role, _) => place_of(role)
+  }
+}
+
+// Whether someone at this place may be asked after this entry.
+spec fn leads_to(entry: Entry, place: Place) -> Bool {
+  entry.reply is :answered(:pass) | :died | :timed_out | :own_fault
+    and (Int(place_in_chain(entry.party)) < Int(place)
+      or (entry.party is :frame(_) and place is :frames))
+}
+
+pub spec fn may_go_on(entries: [Entry], place: Place) -> Bool {
+  last = entries.last() else return true
+  leads_to(last, place)
+}
+
+// Whether the entries go down the chain, with nobody asked until the one before has declined.
+pub spec fn is_in_order(entries: [Entry]) -> Bool {
+  every index in 1..entries.size {
+    leads_to(entries[index - 1], place_in_chain(entries[index].party))
+  }
+}
+
+// Whether the entries bear out this outcome.
+pub spec fn bears_out(entries: [Entry], outcome: Outcome) -> Bool {
+  reply = entries.last()?.reply
+  match outcome {
+    :resumed => reply is some(:answered(:resume))
+    :accepted => reply is some(:answered(:accept))
+    :unhandled => may_go_on(entries, :nobody)
+    :too_deep => entries.is_empty()
+    :superseded => entries.last() is some(Entry { party: :frame(_), reply: :interrupted })
+    :process_ended => reply is not some(:answered(:resume | :accept))
   }
 }
 
