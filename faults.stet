@@ -12,7 +12,9 @@ import idmap { Id, IdMap }
 import ./protocol
 import ./record
 import ./rules/history { History }
-import ./rules/search { Chain, Move, Seat, bears_out, is_in_order, place_after, place_of }
+import ./rules/search {
+  Chain, Move, Next, Seat, bears_out, is_in_order, next_after, place_after, place_of,
+}
 import ./stack { Slot }
 import ./thread { Phase, Thread, Wait, is_orderly }
 
@@ -187,6 +189,7 @@ pub fn Kernel.frames(self, thread: ThreadId) -> List<Frame> fails Refusal {
 pub fn Kernel.enter(edit self, thread: ThreadId, frame: Frame) fails Refusal {
   spec before = (old self).slots(thread)
 
+  claim succeeds == (old self).is_running(thread)
   claim if succeeds {
     @slots(thread).size == before.size + 1 and @slots(thread)[before.size].frame == frame
   }
@@ -204,6 +207,7 @@ pub fn Kernel.enter(edit self, thread: ThreadId, frame: Frame) fails Refusal {
 pub fn Kernel.leave(edit self, thread: ThreadId) -> Frame fails Refusal {
   spec before = (old self).slots(thread)
 
+  claim succeeds == ((old self).is_running(thread) and (old self).state(thread).own_frames() > 0)
   claim if succeeds {
     before.size > 0
       and result == before[before.size - 1].frame
@@ -226,6 +230,11 @@ pub fn Kernel.leave(edit self, thread: ThreadId) -> Frame fails Refusal {
 // The thread faults, in its own code, a handler or a cleanup, and is stopped. Call `step` next.
 pub fn Kernel.raise(edit self, thread: ThreadId, fault: Fault) fails Refusal {
   spec was = (old self).state(thread)
+
+  claim succeeds == (old self).is_running(thread)
+  claim if succeeds and was.nesting < @max_nesting {
+    @state(thread).next() == some(Next.ask(:debugger))
+  }
 
   claim if succeeds {
     @history(thread) == was.history.raised(fault, was.newest(), was.nesting)
@@ -253,6 +262,9 @@ pub fn Kernel.raise(edit self, thread: ThreadId, fault: Fault) fails Refusal {
 pub fn Kernel.answer(edit self, thread: ThreadId, answer: Answer) fails Refusal {
   spec history = (old self).history(thread)
 
+  claim succeeds == (old self).may_return(thread, :in_handler)
+  claim if succeeds { @state(thread).next() == some(next_after(answer, :frames)) }
+
   // It's taken as a frame's answer to the latest fault that's still open, and to no other.
   claim if succeeds {
     (old self).state(thread).newest() is some(number)
@@ -277,6 +289,12 @@ pub fn Kernel.answer(edit self, thread: ThreadId, answer: Answer) fails Refusal 
 
 // The cleanup that `step` called for returns.
 pub fn Kernel.finish_cleanup(edit self, thread: ThreadId) fails Refusal {
+  claim succeeds == (old self).may_return(thread, :in_cleanup)
+  claim if succeeds {
+    @state(thread).is_unwinding()
+      and @state(thread).leading_fault() == (old self).state(thread).leading_fault()
+  }
+
   claim @keeps_other_threads(old self, thread)
 
   claim never allocates
@@ -292,6 +310,17 @@ pub fn Kernel.finish_cleanup(edit self, thread: ThreadId) fails Refusal {
 // whether or not `step` has noticed yet.
 pub fn Kernel.reply(edit self, request: Request, answer: Answer, now: Duration) fails Refusal {
   spec history = (old self).history(request.thread)
+
+  // A timely reply to the very request that's awaited is always taken, and no other is.
+  claim succeeds
+    == ((old self).is_thread_alive(request.thread)
+      and (old self).state(request.thread).awaited(request.thread) == some(request)
+      and (old self).is_thread_alive(request.server)
+      and now < request.deadline)
+
+  claim if succeeds {
+    @state(request.thread).next() == some(next_after(answer, place_after(request.role)))
+  }
 
   // It's taken as this server's answer to this fault, and to no other.
   claim if succeeds {
@@ -387,6 +416,9 @@ pub fn Kernel.step(edit self, thread: ThreadId, now: Duration) -> Step fails Ref
       and @is_thread_alive(thread)
         == (result is not :thread_ended | :decided(:unhandled | :too_deep))
   }
+
+  // A thread goes on from a fault only if a handler said to resume. Whatever is called for may run.
+  claim if succeeds { @lets_run(old self, thread, result) }
 
   // Nobody waits for a handler that is dead or late.
   claim if succeeds and result is :wait(deadline) {
@@ -526,6 +558,7 @@ fn Kernel.move_within(edit self, thread: ThreadId, process: ProcessId, now: Dura
   prove @searches_rightly(old self, thread, now, step)
   prove @keeps_line(old self, thread, step)
   prove @passes_onward(old self, thread, now, step)
+  prove @runs_rightly(old self, thread, step)
   step
 }
 
@@ -578,6 +611,37 @@ spec fn Kernel.state(self, thread: ThreadId) -> Thread {
 
 spec fn Kernel.slots(self, thread: ThreadId) -> [Slot] {
   if @threads.get(thread.id) is some(found) { found.stack.slots } else { [] }
+}
+
+// Whether the thread is alive, and in its own code, a handler or a cleanup.
+spec fn Kernel.is_running(self, thread: ThreadId) -> Bool {
+  @is_thread_alive(thread) and @state(thread).phase() is none | some(:in_handler | :in_cleanup)
+}
+
+// Whether the thread is in this kind of code, which has left all the frames that it entered.
+spec fn Kernel.may_return(self, thread: ThreadId, phase: Phase) -> Bool {
+  @is_thread_alive(thread)
+    and @state(thread).phase() == some(phase)
+    and @state(thread).own_frames() == 0
+}
+
+spec fn Kernel.lets_run(self, before: Kernel, thread: ThreadId, step: Step) -> Bool {
+  require @has_thread_of(before, thread)
+
+  was = before.state(thread)
+  match step {
+    :run => before.is_running(thread) and identical(@state(thread), was)
+    :call_handler(_, _) => @may_return(thread, :in_handler)
+    :call_cleanup(_) => @may_return(thread, :in_cleanup)
+    :land(_) => @is_running(thread) and @state(thread).nesting < was.nesting
+    :resume => @is_running(thread)
+      and @state(thread).nesting == was.nesting - 1
+      and before.is_thread_alive(thread)
+      and was.phase() is some(:reported(:resumed))
+      and was.newest() is some(number)
+      and was.history.of(number).last_reply() is some(:answered(:resume))
+    else => not @is_running(thread)
+  }
 }
 
 spec fn Kernel.history(self, thread: ThreadId) -> History {

@@ -10,7 +10,7 @@ import ./protocol {
 }
 import ./record { Entry, Party, Record, Reply }
 import ./rules/history { Account, History }
-import ./rules/search { Move, bears_out, is_in_order, may_go_on, place_of }
+import ./rules/search { Move, Next, bears_out, is_in_order, may_go_on, place_of }
 import ./stack { Frame, Slot, Stack, is_path }
 
 pub type Phase =

@@ -19,6 +19,7 @@ spec fn Kernel.has_moved(
     and @searches_rightly(before, thread, now, step)
     and @keeps_line(before, thread, step)
     and @passes_onward(before, thread, now, step)
+    and @runs_rightly(before, thread, step)
     and (step is not none or @state(thread).moves_left() < before.state(thread).moves_left())
 }
 
@@ -36,6 +37,7 @@ proof fn moves_join(a: Kernel, b: Kernel, c: Kernel, thread: ThreadId, now: Dura
     searching_joins(a, b, c, thread, now, step)
     lines_join(a, b, c, thread, step)
     passing_joins(a, b, c, thread, now, step)
+    running_joins(a, b, c, thread, step)
   }
 }
 
@@ -251,4 +253,23 @@ proof fn passing_joins(
   require b.passes_onward(a, thread, now, none), c.passes_onward(b, thread, now, step)
 
   claim c.passes_onward(a, thread, now, step)
+}
+
+spec fn Kernel.runs_rightly(self, before: Kernel, thread: ThreadId, step: Step?) -> Bool {
+  opaque
+
+  require @has_thread_of(before, thread)
+
+  if step is some(last) { return @lets_run(before, thread, last) }
+  state = @state(thread)
+  not @is_running(thread)
+    and state.nesting <= before.state(thread).nesting
+    and not (@is_thread_alive(thread) and state.phase() is some(:reported(_)))
+}
+
+proof fn running_joins(a: Kernel, b: Kernel, c: Kernel, thread: ThreadId, step: Step?) {
+  require are_in_a_row(a, b, c, thread)
+  require b.runs_rightly(a, thread, none), c.runs_rightly(b, thread, step)
+
+  claim c.runs_rightly(a, thread, step)
 }

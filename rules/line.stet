@@ -83,6 +83,20 @@ pub spec fn Thread.is_searching(self) -> Bool {
   @phase() is some(:offering(_) | :waiting(_) | :searching)
 }
 
+pub spec fn Thread.next(self) -> Next? {
+  match try @phase() {
+    :offering(role) => :ask(place_of(role))
+    :searching => :ask(:frames)
+    :decided(outcome) => :report(outcome)
+    else => none
+  }
+}
+
+// How many frames the running code has entered and not left.
+pub spec fn Thread.own_frames(self) -> Int {
+  @stack.slots.size - if @nesting == 0 { 0 } else { @top().base }
+}
+
 // Whether a search has gone on without asking any frame or finding a taker.
 pub spec fn Thread.has_same_line(self, before: Thread) -> Bool {
   (@is_searching() or @phase() is some(:decided(:unhandled)))

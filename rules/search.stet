@@ -2,7 +2,7 @@
 // compiled.
 
 import ../faults { ThreadId }
-import ../protocol { Outcome, OutsideHandler, Request, Role, Step }
+import ../protocol { Answer, Outcome, OutsideHandler, Request, Role, Step }
 import ../record { Entry, Party }
 import ../stack { Frame }
 import ./history { Account }
@@ -62,6 +62,17 @@ pub spec fn bears_out(entries: [Entry], outcome: Outcome) -> Bool {
     :too_deep => entries.is_empty()
     :superseded => entries.last() is some(Entry { party: :frame(_), reply: :interrupted })
     :process_ended => reply is not some(:answered(:resume | :accept))
+  }
+}
+
+// What a fault does next: goes on from a place in the chain, or is reported with an outcome.
+pub type Next = ask(Place) | report(Outcome)
+
+pub spec fn next_after(answer: Answer, onward: Place) -> Next {
+  match answer {
+    :pass => if onward is :nobody { :report(:unhandled) } else { :ask(onward) }
+    :resume => :report(:resumed)
+    :accept => :report(:accepted)
   }
 }
 
