@@ -88,6 +88,15 @@ pub type Kernel {
     every thread: ThreadId { @history(thread) == (old self).history(thread) }
   }
 
+  // No other call changes who handles a live process's faults.
+  claim every pub method except [set_debugger, set_process_handler, set_system_handler] {
+    every process: ProcessId {
+      if (old self).is_process_alive(process) and @is_process_alive(process) {
+        @handlers(process) == (old self).handlers(process)
+      }
+    }
+  }
+
   // No other call ends a process.
   claim every pub method except [step, remove_process] {
     every process: ProcessId {
@@ -116,13 +125,22 @@ pub fn Kernel.new(max_nesting: NestingLimit = 4) -> Kernel {
   Kernel { max_nesting, processes: IdMap.new(), threads: IdMap.new() }
 }
 
-pub fn Kernel.add_process(edit self) -> ProcessId { ProcessId { id: @processes.add(Process {}) } }
+pub fn Kernel.add_process(edit self) -> ProcessId {
+  claim @is_process_alive(result) and not (old self).is_process_alive(result)
+
+  ProcessId { id: @processes.add(Process {}) }
+}
 
 // Kills the process, if it hasn't ended, and forgets it. No cleanup runs. Its threads stay until
 // they're removed, so that `step` can report the faults that they were dispatching.
 pub fn Kernel.remove_process(edit self, process: ProcessId) fails Refusal {
   claim every other: ProcessId {
     @is_process_alive(other) == (other != process and (old self).is_process_alive(other))
+  }
+
+  claim every thread: ThreadId {
+    @is_thread_alive(thread)
+      == ((old self).is_thread_alive(thread) and @state(thread).process != process)
   }
 
   if @processes.remove(process.id) is none { fail :no_such_process }
@@ -134,6 +152,8 @@ pub fn Kernel.is_process_alive(self, process: ProcessId) -> Bool {
 
 // Adds a thread with no frames, and reserves all the memory that dispatching its faults will need.
 pub fn Kernel.add_thread(edit self, process: ProcessId) -> ThreadId fails Refusal {
+  claim succeeds == (old self).is_process_alive(process)
+  claim if succeeds { @is_running(result) and @state(result).process == process }
   claim if succeeds {
     not (old self).threads.has(result.id) and @keeps_other_threads(old self, result)
   }
@@ -145,6 +165,8 @@ pub fn Kernel.add_thread(edit self, process: ProcessId) -> ThreadId fails Refusa
 // Forgets a thread that has ended, or has left all its frames. It's refused while that would lose a
 // cleanup or the report of a fault.
 pub fn Kernel.remove_thread(edit self, thread: ThreadId) fails Refusal {
+  claim if succeeds { not @is_thread_alive(thread) }
+
   // No fault's report is lost, and nor is a live thread's cleanup.
   claim if succeeds {
     (old self).history(thread).is_all_reported()
@@ -169,18 +191,30 @@ pub fn Kernel.is_thread_alive(self, thread: ThreadId) -> Bool {
 // sent stays with the handler that it was sent to.
 
 pub fn Kernel.set_debugger(edit self, process: ProcessId, handler: OutsideHandler?) fails Refusal {
+  claim succeeds == (old self).is_process_alive(process)
+  claim if succeeds { @has_set(old self, process, :debugger, handler) }
+
   @live_process(process).debugger = handler
 }
 
 pub fn Kernel.set_process_handler(edit self, process: ProcessId, handler: OutsideHandler?)
     fails Refusal {
+  claim succeeds == (old self).is_process_alive(process)
+  claim if succeeds { @has_set(old self, process, :process_handler, handler) }
+
   @live_process(process).handler = handler
 }
 
-pub fn Kernel.set_system_handler(edit self, handler: OutsideHandler?) { @system_handler = handler }
+pub fn Kernel.set_system_handler(edit self, handler: OutsideHandler?) {
+  claim @system_handler == handler and identical(@processes, old @processes)
+
+  @system_handler = handler
+}
 
 // Returns a thread's frames, outermost first, even if its process has ended.
 pub fn Kernel.frames(self, thread: ThreadId) -> List<Frame> fails Refusal {
+  claim if succeeds { result == @slots(thread).map(slot => slot.frame) }
+
   found = @threads.get(thread.id) else fail :no_such_thread
   found.stack.slots.map(slot => slot.frame)
 }
@@ -642,6 +676,27 @@ spec fn Kernel.lets_run(self, before: Kernel, thread: ThreadId, step: Step) -> B
       and was.history.of(number).last_reply() is some(:answered(:resume))
     else => not @is_running(thread)
   }
+}
+
+// A process's outside handlers, by role.
+spec fn Kernel.handlers(self, process: ProcessId) -> [OutsideHandler?] {
+  found = @processes.get(process.id) else return []
+  [found.debugger, found.handler, @system_handler]
+}
+
+// Whether this handler has been set for this process, and nothing for any other.
+spec fn Kernel.has_set(
+  self,
+  before: Kernel,
+  process: ProcessId,
+  role: Role,
+  handler: OutsideHandler?,
+) -> Bool {
+  before.processes.has(process.id)
+    and @handlers(process) == before.handlers(process).with_item_at(Int(role), handler)
+    and every other: ProcessId {
+      other == process or @handlers(other) == before.handlers(other)
+    }
 }
 
 spec fn Kernel.history(self, thread: ThreadId) -> History {

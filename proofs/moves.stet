@@ -59,13 +59,15 @@ spec fn Kernel.spares_others(self, before: Kernel, thread: ThreadId, step: Step?
 
   require @has_thread_of(before, thread)
 
-  @keeps_other_threads(before, thread) and every process: ProcessId {
-    if process == @state(thread).process and step is some(:decided(:unhandled | :too_deep)) {
-      not @is_process_alive(process)
-    } else {
-      identical(@processes.get(process.id), before.processes.get(process.id))
+  @system_handler == before.system_handler
+    and @keeps_other_threads(before, thread)
+    and every process: ProcessId {
+      if process == @state(thread).process and step is some(:decided(:unhandled | :too_deep)) {
+        not @is_process_alive(process)
+      } else {
+        identical(@processes.get(process.id), before.processes.get(process.id))
+      }
     }
-  }
 }
 
 proof fn sparing_joins(a: Kernel, b: Kernel, c: Kernel, thread: ThreadId, step: Step?) {
