@@ -70,6 +70,8 @@ pub type Kernel {
     if fails { identical(self, old self) }
   }
 
+  claim every pub method { @max_nesting == old @max_nesting }
+
   // No other call touches a thread. Each of these claims that it leaves all but one alone.
   claim every pub method except [
     add_thread,
@@ -122,6 +124,8 @@ pub type Kernel {
   }
 
 pub fn Kernel.new(max_nesting: NestingLimit = 4) -> Kernel {
+  claim result.max_nesting == max_nesting
+
   Kernel { max_nesting, processes: IdMap.new(), threads: IdMap.new() }
 }
 
@@ -225,7 +229,9 @@ pub fn Kernel.enter(edit self, thread: ThreadId, frame: Frame) fails Refusal {
 
   claim succeeds == (old self).is_running(thread)
   claim if succeeds {
-    @slots(thread).size == before.size + 1 and @slots(thread)[before.size].frame == frame
+    @slots(thread).size == before.size + 1
+      and @slots(thread)[before.size].frame == frame
+      and @state(thread).own_frames() == (old self).state(thread).own_frames() + 1
   }
 
   claim @keeps_other_threads(old self, thread)
@@ -246,6 +252,7 @@ pub fn Kernel.leave(edit self, thread: ThreadId) -> Frame fails Refusal {
     before.size > 0
       and result == before[before.size - 1].frame
       and @slots(thread) == before[..before.size - 1]
+      and @state(thread).own_frames() == (old self).state(thread).own_frames() - 1
   } else {
     @slots(thread) == before
   }

@@ -114,6 +114,7 @@ pub type Thread {
     every level in 0..@nesting { is_fault_linked(@stack.slots, @reserved, level) }
   }
 
+  // Each fault has an account, and what's kept here for its dispatch agrees with that.
   claim @history.accounts.size == @fault_count
   claim are_faults_accounted_for(@reserved, @nesting, @history)
   claim is_no_fault_lost(@reserved, @nesting, @history)
@@ -130,6 +131,7 @@ pub type Thread {
       or @reserved[level].has_true_notes(@history.of(@reserved[level].number), @stack.slots)
   }
 
+  // The faults are in the order of raising, except for one that has just been superseded.
   claim every level in 0..@nesting {
     @reserved[level].phase is :reported(:superseded)
       or every outer in 0..level { @reserved[outer].number < @reserved[level].number }
