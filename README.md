@@ -73,34 +73,70 @@ reply comes, when the server ends, or at the deadline.
 
 ## What's proved
 
-For any order of calls, and any nesting limit:
-- A step removes frames only for a fault that has an acceptance on its record. No other call removes
-  one, apart from `leave` and `remove_thread`.
+These hold for any order of calls, any nesting limit and any frames, even ones that share an id.
+
+**Unwinding**
+- A step removes frames only for a fault that has been accepted. A fault is accepted only by
+  `answer(:accept)` while a frame's handler runs for it, or by a timely `reply(:accept)` to the very
+  request that it's waiting on. No other call removes a frame, apart from `leave` and
+  `remove_thread`.
 - Frames go innermost first. A step calls for a cleanup only as it removes that frame, and never
-  removes a frame that has a cleanup without calling for it. So an unwind neither skips a cleanup nor
-  repeats one.
-- From a handler's deadline on, or once its server counts as dead, its reply is refused and changes
-  nothing. Unless the faulting process has ended, the next step asks someone later in the chain, or
-  reports that nobody took the fault.
+  removes a frame that has a cleanup without calling for it.
+- An unwind never removes the frame that accepted, and `:land` leaves that frame on top.
+  `:thread_ended` comes only after an outside handler has accepted, and leaves no frame.
+- `:resume` comes only after a handler has answered `:resume`.
+
+**Asking**
+- A fault goes to the debugger, the frames from the innermost out, the process handler and the system
+  handler. Nobody is asked until the one before has declined, or after someone has taken it.
+- No frame's handler is skipped, except those that NOTES.md leaves out for a fault in a handler or a
+  cleanup, and those are never asked. An outside handler that's set is skipped only if it's dead, or
+  is the faulting thread.
+- A reply is taken exactly when it matches the awaited request, the thread and the server are alive,
+  and the deadline hasn't come. From then on, or once the server is dead, a live thread's next step
+  asks someone later in the chain, or reports that nobody took the fault.
+- A thread dies only by `:thread_ended`, by `remove_thread` or with its process. A process dies only
+  by `remove_process`, or by a fault of its own that's unhandled or too deep.
 - A fault is too deep exactly when its thread is already dispatching as many as the limit. The next
-  step then ends its process, and no step changes another process or thread.
-- `step` always returns and never panics. `raise`, `step`, `answer`, `reply`, `finish_cleanup` and
-  `leave` never allocate or free.
+  step then ends its process, and no step changes another process.
 
-## What's only tested
+**Records**
+- `step` says `:decided` at most once for each fault. It has said it for all of a thread's faults by
+  the time that it says `:thread_ended` or `:process_ended`, or that the thread can be removed.
+- `record` then lists just who was asked or passed over, in order, with what each answered or why it
+  didn't. The outcome agrees with those entries.
 
-- That the handlers are asked in the right order, with the right ones left out for a nested fault.
-- That an unwind goes as far as the accepting frame, and no further.
-- That each fault yields one record, and that it's true, including any acceptance on it.
-- Which servers count as dead, and that a timely reply is taken.
+**Calls**
+- A refused call changes nothing. `enter`, `leave`, `raise`, `answer` and `finish_cleanup` are
+  refused only out of turn. None of those, nor `reply` or `step`, changes another thread.
+- `leave`, `raise`, `step`, `answer`, `reply` and `finish_cleanup` always end, and never allocate,
+  free or recurse. They never panic, except that `raise` would at a thread's 2^56th fault.
 
-tests/ has examples of each, and compares random runs of three threads with a slow, plain dispatcher.
+The claims are in faults.stet, and the terms that they use are in rules/. They're stated against a
+history of each fault, which only proofs keep.
+
+## Where the proofs stop
+
+They cover what the dispatcher says, and not what you do about it. You have to step each thread, run
+each cleanup that `step` or `leave` hands you, and pass a `now` that doesn't go backward. `reply`
+takes your word for who is replying. A process that ends runs no cleanups.
+
+These are only tested:
+- That a removed id is never given out again, so a dead server stays dead. That rests on std's `IdMap`.
+- Exactly which faults still count toward the limit after a nested fault's unwind, and so which of
+  the handlers and cleanups under it are still running.
+- Which `Refusal` a refused call gives, that `remove_thread` isn't refused needlessly, and how a
+  record reads as text.
+- The size of the reserved stack, which test/reserved_stack.sh measures in an optimized build.
+
+tests/ has examples, and compares random runs of three threads with a slow, plain dispatcher. The runs
+make calls out of turn, repeat frames' ids, alter requests and use ids that have been removed.
 
 ## Size and speed
 
-A thread's reserved stack is 128 bytes for each level of nesting and one more, so 640 by default,
-however many frames it has. A search skips frames without handlers at no cost. Only `enter`, `record`,
-`frames` and the calls that add or remove a process or a thread use the heap.
+In an optimized build, a thread's reserved stack is 128 bytes for each level of nesting and one more,
+so 640 by default, however many frames it has. A search skips frames without handlers at no cost.
+Only `enter`, `record`, `frames` and the calls that add or remove a process or a thread use the heap.
 
 On one x86-64 core, bench/main.stet takes about 60 ns for a fault that's caught one frame out. Each
 further frame takes about 20 ns to enter, ask and clean up, even at a million frames deep.
