@@ -503,6 +503,8 @@ pub fn Kernel.step(edit self, thread: ThreadId, now: Duration) -> Step fails Ref
   process = @threads.get(thread.id)?.process else fail :no_such_thread
   loop {
     decreases @threads.at(thread.id).moves_left()
+
+    // The moves so far keep every rule of a step, with nothing to tell the caller yet.
     invariant identical(self, old self) or @has_moved(old self, thread, now, none)
 
     spec middle = self

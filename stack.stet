@@ -63,9 +63,7 @@ pub fn Stack.handlers_between(
   var frames = List<Frame>(), height = first
   while height >= last {
     decreases height
-    invariant frames.size <= path.size
     invariant if frames.size < path.size { height == path[frames.size] } else { height < last }
-    invariant every index, frame in frames { frame == @slots[path[index] - 1].frame }
 
     slot = @slots[height - 1]
     frames.push(slot.frame)

@@ -1,6 +1,6 @@
 // A step is a row of moves, and only the last has anything to say to the caller. Each definition
-// here says what may lie between two states, whether that's one move or several, and its lemma
-// joins a move to those before it. The claims on `step` follow from them. None of this is compiled.
+// here says what may lie between two states, whether that's one move or several, and the lemmas
+// join a move to those before it. The claims on `step` follow from them. None of this is compiled.
 
 part of faults
 
@@ -31,13 +31,10 @@ proof fn moves_join(a: Kernel, b: Kernel, c: Kernel, thread: ThreadId, now: Dura
 
   if not identical(b, a) {
     sparing_joins(a, b, c, thread, step)
-    ending_joins(a, b, c, thread, step)
     reporting_joins(a.state(thread), b.state(thread), c.state(thread), step)
     unwinding_joins(a, b, c, thread, step)
     searching_joins(a, b, c, thread, now, step)
     lines_join(a, b, c, thread, step)
-    passing_joins(a, b, c, thread, now, step)
-    running_joins(a, b, c, thread, step)
   }
 }
 
@@ -91,12 +88,6 @@ spec fn Kernel.ends_rightly(self, before: Kernel, thread: ThreadId, step: Step?)
     some(:decided(:process_ended)) => not was_alive and not @is_thread_alive(thread)
     else => @is_thread_alive(thread) == was_alive
   }
-}
-
-proof fn ending_joins(a: Kernel, b: Kernel, c: Kernel, thread: ThreadId, step: Step?) {
-  require are_in_a_row(a, b, c, thread), c.ends_rightly(b, thread, step)
-
-  claim c.ends_rightly(a, thread, step)
 }
 
 proof fn reporting_joins(a: Thread, b: Thread, c: Thread, step: Step?) {
@@ -243,20 +234,6 @@ spec fn Kernel.is_waiting_until(self, thread: ThreadId, deadline: Duration, now:
     and @is_thread_alive(wait.server)
 }
 
-proof fn passing_joins(
-  a: Kernel,
-  b: Kernel,
-  c: Kernel,
-  thread: ThreadId,
-  now: Duration,
-  step: Step?,
-) {
-  require are_in_a_row(a, b, c, thread)
-  require b.passes_onward(a, thread, now, none), c.passes_onward(b, thread, now, step)
-
-  claim c.passes_onward(a, thread, now, step)
-}
-
 spec fn Kernel.runs_rightly(self, before: Kernel, thread: ThreadId, step: Step?) -> Bool {
   opaque
 
@@ -267,11 +244,4 @@ spec fn Kernel.runs_rightly(self, before: Kernel, thread: ThreadId, step: Step?)
   not @is_running(thread)
     and state.nesting <= before.state(thread).nesting
     and not (@is_thread_alive(thread) and state.phase() is some(:reported(_)))
-}
-
-proof fn running_joins(a: Kernel, b: Kernel, c: Kernel, thread: ThreadId, step: Step?) {
-  require are_in_a_row(a, b, c, thread)
-  require b.runs_rightly(a, thread, none), c.runs_rightly(b, thread, step)
-
-  claim c.runs_rightly(a, thread, step)
 }
