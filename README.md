@@ -110,7 +110,7 @@ These hold for any order of calls, any nesting limit and any frames, even ones t
 - A refused call changes nothing. `enter`, `leave`, `raise`, `answer` and `finish_cleanup` are
   refused only out of turn. None of those, nor `reply` or `step`, changes another thread.
 - `leave`, `raise`, `step`, `answer`, `reply` and `finish_cleanup` always end, and never allocate,
-  free or recurse. They never panic, except that `raise` would at a thread's 2^56th fault.
+  free or recurse. They never panic, except that `raise` would after a thread's 2^56th fault.
 
 The claims are in faults.stet, and the terms that they use are in rules/. They're stated against a
 history of each fault, which only proofs keep.

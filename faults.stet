@@ -16,7 +16,7 @@ import ./rules/search {
   Chain, Move, Next, Seat, bears_out, is_in_order, next_after, place_after, place_of,
 }
 import ./stack { Slot }
-import ./thread { Phase, Thread, Wait, is_orderly }
+import ./thread { Phase, Thread, Wait, is_orderly, next_fault_number }
 
 pub type Answer = protocol.Answer
 pub type Cause = protocol.Cause
@@ -292,7 +292,7 @@ pub fn Kernel.raise(edit self, thread: ThreadId, fault: Fault) fails Refusal {
 
   claim never allocates
   claim never frees
-  claim never panics except [Thread.raise]  // Its count of faults would overflow at 2^56.
+  claim never panics except [next_fault_number]
   claim terminates
 
   @check_alive(thread)
@@ -408,6 +408,7 @@ pub fn Kernel.step(edit self, thread: ThreadId, now: Duration) -> Step fails Ref
       @state(thread).has_unwound(was, result)
     } else {
       result is not :call_cleanup(_) | :land(_) | :decided(:superseded)
+        and not (was_alive and result is :thread_ended)
     }
   }
 

@@ -111,6 +111,7 @@ spec fn Kernel.unwinds_rightly(self, before: Kernel, thread: ThreadId, step: Ste
   } else {
     state.stack.slots == was.stack.slots
       and step is not some(:call_cleanup(_) | :land(_) | :decided(:superseded))
+      and not (was_alive and step is some(:thread_ended))
       and not (step is none and was_alive and state.is_unwinding())
   }
 }
