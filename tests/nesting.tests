@@ -1,4 +1,4 @@
-import ../faults { Kernel, Landing }
+import ../faults { Frame, Kernel, Landing }
 import ./helpers { Rig, both, cleanup, crash, handler, plain, second_crash }
 
 test "a handler can catch its own fault, and still answer" {
@@ -51,6 +51,31 @@ test "a cleanup that faults doesn't run again, and a doomed frame can't catch it
   expect rig.answer(:accept) == :decided(:accepted)
   expect rig.step() == :call_cleanup(both(2))
   expect rig.finish_cleanup() == :land(Landing { frame: handler(1), height: 1 })
+}
+
+test "a cleanup that catches its own fault goes on, and not an earlier one that faulted" {
+  var rig = Rig([handler(1), cleanup(2), cleanup(3)])
+  var running = List<Frame>()  // The cleanups that the caller has been told to run.
+  var step = rig.raise()
+  loop {
+    step = match step {
+      :call_handler(_, _) => rig.answer(:accept)
+      :call_cleanup(frame) => {
+        running.push(frame)
+        if frame == cleanup(2) { rig.enter(handler(20)) }
+        rig.raise(second_crash)
+      }
+      :land(landing) => {
+        expect landing.frame == handler(20)
+        expect running.first_items(landing.nesting) == [cleanup(2)]
+        return
+      }
+      else => {
+        expect step == :decided(:accepted)
+        rig.step()
+      }
+    }
+  }
 }
 
 test "a long row of cleanups that each fault stays within a limit of two" {
