@@ -412,6 +412,9 @@ pub fn Kernel.step(edit self, thread: ThreadId, now: Duration) -> Step fails Ref
     }
   }
 
+  // No handler or cleanup starts or is cut short unless the step says so.
+  claim if succeeds and was_alive { @state(thread).has_told_what_runs(was, result) }
+
   // Only `answer` and `reply` put an answer in a fault's history.
   claim @history(thread).has_no_new_answer((old self).history(thread))
 

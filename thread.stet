@@ -2,7 +2,7 @@
 
 must only panic explicitly
 
-part rules/accounts, rules/line, rules/notes
+part rules/accounts, rules/line, rules/notes, rules/running
 
 import ./faults { ProcessId, ThreadId }
 import ./protocol {

@@ -20,6 +20,7 @@ spec fn Kernel.has_moved(
     and @keeps_line(before, thread, step)
     and @passes_onward(before, thread, now, step)
     and @runs_rightly(before, thread, step)
+    and @tells_rightly(before, thread, step)
     and (step is not none or @state(thread).moves_left() < before.state(thread).moves_left())
 }
 
@@ -35,6 +36,7 @@ proof fn moves_join(a: Kernel, b: Kernel, c: Kernel, thread: ThreadId, now: Dura
     unwinding_joins(a, b, c, thread, step)
     searching_joins(a, b, c, thread, now, step)
     lines_join(a, b, c, thread, step)
+    telling_joins(a, b, c, thread, step)
   }
 }
 
@@ -245,4 +247,20 @@ spec fn Kernel.runs_rightly(self, before: Kernel, thread: ThreadId, step: Step?)
   not @is_running(thread)
     and state.nesting <= before.state(thread).nesting
     and not (@is_thread_alive(thread) and state.phase() is some(:reported(_)))
+}
+
+spec fn Kernel.tells_rightly(self, before: Kernel, thread: ThreadId, step: Step?) -> Bool {
+  opaque
+
+  require @has_thread_of(before, thread)
+
+  not before.is_thread_alive(thread)
+    or @state(thread).has_told_what_runs(before.state(thread), step)
+}
+
+proof fn telling_joins(a: Kernel, b: Kernel, c: Kernel, thread: ThreadId, step: Step?) {
+  require are_in_a_row(a, b, c, thread)
+  require b.tells_rightly(a, thread, none), c.tells_rightly(b, thread, step)
+
+  claim c.tells_rightly(a, thread, step)
 }

@@ -23,11 +23,15 @@ table Action     | weight: F64 {
   use_stale_ids  | 0.5
 }
 
+// A handler or a cleanup that a step has called for. Its own frames are those above `base`.
+data Call { is_cleanup: Bool, base: Size }
+
 // What a bystander has seen of a thread. The checks on this owe nothing to the model.
 data Seen {
   id: ThreadId,
   process: ProcessId,
   cleanups_owed: List<Frame> = [],
+  running: List<Call> = [],
   unreported: List<Size> = [],
   raised: Size = 0,
   is_unwind_allowed: Bool = false,
@@ -129,10 +133,16 @@ fn Run.act(edit self, action: Action, who: Int) {
         seen.unreported.push(seen.raised)
       }
     }
-    :answer =>
-      expect refusal(() => @kernel.answer(id, answer)) == refusal(() => @model.answer(id, answer))
-    :finish_cleanup =>
-      expect refusal(() => @kernel.finish_cleanup(id)) == refusal(() => @model.finish_cleanup(id))
+    :answer => {
+      refused = refusal(() => @kernel.answer(id, answer))
+      expect refused == refusal(() => @model.answer(id, answer))
+      if refused is none { @threads[who].end_call(false, @kernel.frames(id).size) }
+    }
+    :finish_cleanup => {
+      refused = refusal(() => @kernel.finish_cleanup(id))
+      expect refused == refusal(() => @model.finish_cleanup(id))
+      if refused is none { @threads[who].end_call(true, @kernel.frames(id).size) }
+    }
     :reply => if @rng.choice(@requests.last_items(3)) is some(request) { @reply(request, answer) }
     :forge_reply => if @requests.last() is some(request) { @reply(@altered(request), answer) }
     :step => @step(who)
@@ -271,12 +281,31 @@ fn Run.step(edit self, who: Int) {
     else => {}
   }
 
+  seen.follow_calls(step, after.size)
   expect seen.cleanups_owed == after.filter(frame => frame.has_cleanup)
   if step is :thread_ended { expect after.is_empty() }
   if step is :thread_ended | :process_ended { expect seen.unreported.is_empty() }
 
   // A thread that has ended may stay for a while, and be called on.
   if step is :thread_ended | :process_ended and @rng.chance(0.8) { expect @remove_thread(who) }
+}
+
+// Keeps track of what's running, going only by what the steps say.
+fn Seen.follow_calls(edit self, step: Step, height: Size) {
+  expect @running.all(call => call.base <= height)
+  match step {
+    :call_handler(_, _) => @running.push(Call { is_cleanup: false, base: height })
+    :call_cleanup(_) => @running.push(Call { is_cleanup: true, base: height })
+    :decided(:superseded) => @end_call(false, height)
+    :land(landing) =>
+      expect landing.nesting == @running.size and @running.all(call => call.base < height)
+    :thread_ended => expect @running.is_empty()
+    else => {}
+  }
+}
+
+fn Seen.end_call(edit self, is_cleanup: Bool, height: Size) {
+  expect @running.pop() == Call { is_cleanup, base: height }
 }
 
 test "the dispatcher agrees with the plain one, and keeps its rules" (seed: u64) {

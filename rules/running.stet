@@ -1,0 +1,31 @@
+// Which of a thread's handlers and cleanups are running. None of this is compiled.
+
+part of thread
+
+// The faults that have a handler or a cleanup running for them, oldest first.
+pub spec fn Thread.running(self) -> [Dispatch] {
+  idle = match @phase() {
+    none | some(:in_handler | :in_cleanup) => 0
+    some(:reported(:superseded)) => 2  // That fault, and the one that superseded it.
+    else => 1
+  }
+
+  @reserved[..@nesting - idle]
+}
+
+// Whether a caller that goes by this step still knows just what's running.
+pub spec fn Thread.has_told_what_runs(self, before: Thread, step: Step?) -> Bool {
+  match step {
+    some(:call_handler(_, _)) => is_one_more(@running(), before.running(), :in_handler)
+    some(:call_cleanup(_)) => is_one_more(@running(), before.running(), :in_cleanup)
+    some(:decided(:superseded)) => is_one_more(before.running(), @running(), :in_handler)
+    some(:land(landing)) => @running() == before.running() and landing.nesting == @running().size
+    some(:thread_ended) => before.running().is_empty()
+    else => @running() == before.running()
+  }
+}
+
+// Whether `more` is `fewer`, and then one fault in this phase.
+pub spec fn is_one_more(more: [Dispatch], fewer: [Dispatch], phase: Phase) -> Bool {
+  more.size == fewer.size + 1 and fewer.is_prefix_of(more) and more[fewer.size].phase == phase
+}
