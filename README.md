@@ -36,6 +36,7 @@ fn main() {
         Console.print("cleaning up frame {frame.id}")
         kernel.finish_cleanup(speech)
       }
+      :cleanup_superseded => {}  // Drop the cleanup that faulted, since it won't finish.
       :land(landing) => return Console.print("going on in frame {landing.frame.id}")
       :run | :resume | :thread_ended | :process_ended => return
     }
@@ -67,6 +68,10 @@ demo/main.stet is a screen reader whose voices go wrong in four ways. Build and 
 A handler answers `:pass`, `:resume` (go on from the fault) or `:accept` (unwind to my frame). If an
 outside handler accepts, the whole thread is unwound and ends. A call that's out of turn fails with a
 `Refusal`. NOTES.md has the finer rules.
+
+A handler or a cleanup that faults is cut short if that fault is accepted outside it. `step` then
+says `:decided(:superseded)` for a handler, or `:cleanup_superseded` for a cleanup. It's always the
+innermost one that's running. Drop it, and don't call `answer` or `finish_cleanup` for it.
 
 Waking threads is your scheduler's job: after `:send` or `:wait`, step the thread again when the
 reply comes, when the server ends, or at the deadline.

@@ -407,7 +407,7 @@ pub fn Kernel.step(edit self, thread: ThreadId, now: Duration) -> Step fails Ref
     if was_alive and was.is_unwinding() {
       @state(thread).has_unwound(was, result)
     } else {
-      result is not :call_cleanup(_) | :land(_) | :decided(:superseded)
+      result is not :call_cleanup(_) | :land(_) | :decided(:superseded) | :cleanup_superseded
         and not (was_alive and result is :thread_ended)
     }
   }
@@ -602,7 +602,14 @@ fn Kernel.move_within(edit self, thread: ThreadId, process: ProcessId, now: Dura
   }
 
   @end_if_fatal(process, step)
-  prove @searches_rightly(old self, thread, now, step)
+
+  // Running out of frames to ask doesn't change where the search is headed.
+  spec was = (old self).state(thread)
+  prove if was.phase() is some(:searching) and step is none {
+    @next_move(thread, now) == (old self).next_move(thread, now)
+  }
+
+  prove @searches_rightly(old self, thread, now, step) by { cases was.phase() is some(:searching) }
   prove @keeps_line(old self, thread, step)
   prove @passes_onward(old self, thread, now, step)
   prove @runs_rightly(old self, thread, step)

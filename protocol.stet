@@ -44,12 +44,12 @@ pub type Outcome =
   | accepted
   | unhandled      // Nobody took the fault, so its process ends.
   | too_deep       // It was nested beyond the limit, so nobody was asked, and its process ends.
-  | superseded     // A handler faulted, and that fault was accepted by someone further out.
+  | superseded     // Its handler faulted, and that was accepted further out. Drop that handler.
   | process_ended  // Something else ended the process first.
 
 // Where a thread goes on after an unwind. The frame is now its innermost, and there are `height`
-// frames in all. `nesting` counts the handlers and cleanups that are still running: any that were
-// called after those have been unwound, and mustn't answer or finish.
+// frames in all. `nesting` counts the handlers and cleanups that are still running, which are those
+// that have neither returned nor been superseded. The frame belongs to the last of them, if any.
 pub data Landing { frame: Frame, height: Size, nesting: Size = 0 }
 
 // What the caller should do next for a thread.
@@ -60,6 +60,7 @@ pub type Step =
   | wait(Duration)  // Step again after a reply, after the server ends, or at this deadline.
   | decided(Outcome)  // The search is over, with nothing unwound for it yet. Call `record`.
   | call_cleanup(Frame)  // Run the frame's cleanup, and then call `finish_cleanup`.
+  | cleanup_superseded  // Drop the innermost running cleanup: its fault was accepted outside it.
   | resume  // Go on from the instruction that faulted.
   | land(Landing)  // Go on in the frame that accepted the fault.
   | thread_ended

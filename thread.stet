@@ -468,7 +468,7 @@ fn Thread.unwind(edit self) -> Step? {
   }
 
   @nesting = level
-  none
+  :cleanup_superseded
 }
 
 // The claims above are written in terms of these definitions, which are never compiled.

@@ -8,6 +8,7 @@ A voice crashes, and so does its cleanup.
   fault 2, bad_access at 0xdead: frame 2 passed; frame 1 accepted; accepted
   The synthesizer faults as it frees its buffers.
   fault 3 (during fault 2), bad_access at 0xdead: frame 1 accepted; accepted
+  That cleanup is cut short.
   The voice gives back the sound device.
   The reader switches to its built-in voice.
 

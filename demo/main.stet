@@ -70,6 +70,7 @@ fn Machine.speak(edit self, thread: ThreadId, flaw: Flaw) {
         )
         @kernel.finish_cleanup(thread)
       }
+      :cleanup_superseded => Console.print("  That cleanup is cut short.")
       :land(_) => return Console.print("  The reader switches to its built-in voice.")
       :thread_ended => return Console.print("  The voice's thread ends, and its process lives on.")
       :process_ended => return Console.print("  The voice's process ends, and no other.")

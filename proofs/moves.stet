@@ -112,7 +112,8 @@ spec fn Kernel.unwinds_rightly(self, before: Kernel, thread: ThreadId, step: Ste
       and (step is not none or (state.is_unwinding() and state.history == was.history))
   } else {
     state.stack.slots == was.stack.slots
-      and step is not some(:call_cleanup(_) | :land(_) | :decided(:superseded))
+      and step
+        is not some(:call_cleanup(_) | :land(_) | :decided(:superseded) | :cleanup_superseded)
       and not (was_alive and step is some(:thread_ended))
       and not (step is none and was_alive and state.is_unwinding())
   }

@@ -31,7 +31,7 @@ pub spec fn Thread.has_unwound(self, before: Thread, step: Step?) -> Bool {
       and account.entries.last()?.party == some(Party.frame(landing.frame))
       and landing.nesting == @nesting
     some(:thread_ended) => height == 0 and @stack.slots.is_empty()
-    some(:call_cleanup(_) | :decided(:superseded)) | none =>
+    some(:call_cleanup(_) | :decided(:superseded) | :cleanup_superseded) | none =>
       @leading_fault() == before.leading_fault()
     else => false
   }

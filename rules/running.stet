@@ -19,6 +19,7 @@ pub spec fn Thread.has_told_what_runs(self, before: Thread, step: Step?) -> Bool
     some(:call_handler(_, _)) => is_one_more(@running(), before.running(), :in_handler)
     some(:call_cleanup(_)) => is_one_more(@running(), before.running(), :in_cleanup)
     some(:decided(:superseded)) => is_one_more(before.running(), @running(), :in_handler)
+    some(:cleanup_superseded) => is_one_more(before.running(), @running(), :in_cleanup)
     some(:land(landing)) => @running() == before.running() and landing.nesting == @running().size
     some(:thread_ended) => before.running().is_empty()
     else => @running() == before.running()

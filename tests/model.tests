@@ -265,11 +265,9 @@ fn ModelThread.act(edit self) -> Step? {
   }
 
   var overtaken = @faults.remove(outer - 1)
-  if overtaken.doing is :in_handler {
-    overtaken.decide(:superseded)
-    @faults.push(overtaken)
-  }
-
+  if overtaken.doing is :in_cleanup { return :cleanup_superseded }
+  overtaken.decide(:superseded)
+  @faults.push(overtaken)
   none
 }
 

@@ -49,6 +49,7 @@ test "a cleanup that faults doesn't run again, and a doomed frame can't catch it
   expect rig.step() == :call_cleanup(cleanup(3))
   expect rig.raise(second_crash) == :call_handler(handler(1), second_crash)
   expect rig.answer(:accept) == :decided(:accepted)
+  expect rig.step() == :cleanup_superseded
   expect rig.step() == :call_cleanup(both(2))
   expect rig.finish_cleanup() == :land(Landing { frame: handler(1), height: 1 })
 }
@@ -64,6 +65,10 @@ test "a cleanup that catches its own fault goes on, and not an earlier one that 
         running.push(frame)
         if frame == cleanup(2) { rig.enter(handler(20)) }
         rig.raise(second_crash)
+      }
+      :cleanup_superseded => {
+        expect running.pop() == cleanup(3)
+        rig.step()
       }
       :land(landing) => {
         expect landing.frame == handler(20)
@@ -81,13 +86,14 @@ test "a cleanup that catches its own fault goes on, and not an earlier one that 
 test "a long row of cleanups that each fault stays within a limit of two" {
   var rig = Rig([handler(0)] + List.filled_by(100, index => cleanup(u64(index + 1))), 2)
   _ = rig.raise()
+  expect rig.answer(:accept) == :decided(:accepted)
   for id in reverse 1..101 {
-    expect rig.answer(:accept) == :decided(:accepted)
     expect rig.step() == :call_cleanup(cleanup(u64(id)))
     expect rig.raise(second_crash) == :call_handler(handler(0), second_crash)
+    expect rig.answer(:accept) == :decided(:accepted)
+    expect rig.step() == :cleanup_superseded
   }
 
-  _ = rig.answer(:accept)
   expect rig.step() == :land(Landing { frame: handler(0), height: 1 })
 }
 

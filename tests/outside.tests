@@ -42,6 +42,7 @@ test "a fault in a cleanup can't bring back a thread that is being ended" {
   _ = rig.reply(sent(rig.answer(:pass)), :accept)
   expect rig.step() == :call_cleanup(cleanup(2))
   expect rig.reply(sent(rig.raise(second_crash)), :accept) == :decided(:accepted)
+  expect rig.step() == :cleanup_superseded
   expect rig.step() == :call_cleanup(both(1))
   expect rig.finish_cleanup() == :thread_ended
 }

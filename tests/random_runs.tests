@@ -272,6 +272,7 @@ fn Run.step(edit self, who: Int) {
       for entry in record.entries { @reached.add("{entry.reply}") }
     }
     :call_cleanup(frame) => expect seen.cleanups_owed.pop() == frame
+    :cleanup_superseded => @reached.add("a cleanup superseded")
     :land(landing) => {
       expect after.last() == landing.frame
       if after.count(frame => frame == landing.frame) > 1 { @reached.add("landed in a twin") }
@@ -297,6 +298,7 @@ fn Seen.follow_calls(edit self, step: Step, height: Size) {
     :call_handler(_, _) => @running.push(Call { is_cleanup: false, base: height })
     :call_cleanup(_) => @running.push(Call { is_cleanup: true, base: height })
     :decided(:superseded) => @end_call(false, height)
+    :cleanup_superseded => @end_call(true, height)
     :land(landing) =>
       expect landing.nesting == @running.size and @running.all(call => call.base < height)
     :thread_ended => expect @running.is_empty()
@@ -320,6 +322,7 @@ test "the runs reach the hard cases" {
   for wanted in [
     "superseded",
     "nested and superseded",
+    "a cleanup superseded",
     "nested and resumed",
     "nested and accepted",
     "nested and unhandled",
