@@ -16,7 +16,7 @@ import ./rules/search {
   Chain, Move, Next, Seat, bears_out, is_in_order, next_after, place_after, place_of,
 }
 import ./stack { Slot }
-import ./thread { Phase, Thread, Wait, is_orderly, next_fault_number }
+import ./thread { Dispatch, Phase, Thread, Wait, is_one_more, is_orderly, next_fault_number }
 
 pub type Answer = protocol.Answer
 pub type Cause = protocol.Cause
@@ -88,6 +88,11 @@ pub type Kernel {
   // No other call writes in a thread's history.
   claim every pub method except [remove_thread, raise, answer, reply, step] {
     every thread: ThreadId { @history(thread) == (old self).history(thread) }
+  }
+
+  // No other call starts or ends a handler or a cleanup.
+  claim every pub method except [remove_thread, answer, finish_cleanup, step] {
+    every thread: ThreadId { @running(thread) == (old self).running(thread) }
   }
 
   // No other call changes who handles a live process's faults.
@@ -288,6 +293,9 @@ pub fn Kernel.raise(edit self, thread: ThreadId, fault: Fault) fails Refusal {
       == ((old self).state(thread).nesting >= @max_nesting)
   }
 
+  // No fault counts toward the limit unless its handler or cleanup is still running.
+  claim if succeeds { was.nesting == was.running().size }
+
   claim @keeps_other_threads(old self, thread)
 
   claim never allocates
@@ -304,6 +312,10 @@ pub fn Kernel.answer(edit self, thread: ThreadId, answer: Answer) fails Refusal 
   spec history = (old self).history(thread)
 
   claim succeeds == (old self).may_return(thread, :in_handler)
+  claim if succeeds {
+    is_one_more((old self).running(thread), @running(thread), :in_handler)
+  }
+
   claim if succeeds { @state(thread).next() == some(next_after(answer, :frames)) }
 
   // It's taken as a frame's answer to the latest fault that's still open, and to no other.
@@ -331,6 +343,10 @@ pub fn Kernel.answer(edit self, thread: ThreadId, answer: Answer) fails Refusal 
 // The cleanup that `step` called for returns.
 pub fn Kernel.finish_cleanup(edit self, thread: ThreadId) fails Refusal {
   claim succeeds == (old self).may_return(thread, :in_cleanup)
+  claim if succeeds {
+    is_one_more((old self).running(thread), @running(thread), :in_cleanup)
+  }
+
   claim if succeeds {
     @state(thread).is_unwinding()
       and @state(thread).leading_fault() == (old self).state(thread).leading_fault()
@@ -414,6 +430,9 @@ pub fn Kernel.step(edit self, thread: ThreadId, now: Duration) -> Step fails Ref
 
   // No handler or cleanup starts or is cut short unless the step says so.
   claim if succeeds and was_alive { @state(thread).has_told_what_runs(was, result) }
+  claim if succeeds and was_alive and was.is_unwinding() {
+    @state(thread).has_superseded_rightly(was, result)
+  }
 
   // Only `answer` and `reply` put an answer in a fault's history.
   claim @history(thread).has_no_new_answer((old self).history(thread))

@@ -318,6 +318,8 @@ pub fn Thread.step(edit self) -> Step? {
 
   claim is_orderly(old @stack.slots, @stack.slots, result)
   claim @reports_rightly(old self, result)
+  claim @has_told_what_runs(old self, result)
+  claim if (old self).is_unwinding() { @has_superseded_rightly(old self, result) }
 
   if @nesting == 0 {
     return if @life is :unwound { :thread_ended } else { :run }
@@ -430,6 +432,7 @@ fn Thread.unwind(edit self) -> Step? {
   claim is_orderly(old @stack.slots, @stack.slots, result)
   claim @reports_rightly(old self, result)
   claim @has_unwound(old self, result)
+  claim @has_told_what_runs(old self, result) and @has_superseded_rightly(old self, result)
 
   level = @nesting - 1
   outer_base = @base_at(level)

@@ -255,13 +255,16 @@ spec fn Kernel.tells_rightly(self, before: Kernel, thread: ThreadId, step: Step?
 
   require @has_thread_of(before, thread)
 
-  not before.is_thread_alive(thread)
-    or @state(thread).has_told_what_runs(before.state(thread), step)
+  if not before.is_thread_alive(thread) { return true }
+  was = before.state(thread)
+  @state(thread).has_told_what_runs(was, step)
+    and (not was.is_unwinding() or @state(thread).has_superseded_rightly(was, step))
 }
 
 proof fn telling_joins(a: Kernel, b: Kernel, c: Kernel, thread: ThreadId, step: Step?) {
   require are_in_a_row(a, b, c, thread)
   require b.tells_rightly(a, thread, none), c.tells_rightly(b, thread, step)
+  require b.unwinds_rightly(a, thread, none), c.unwinds_rightly(b, thread, step)
 
   claim c.tells_rightly(a, thread, step)
 }

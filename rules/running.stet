@@ -15,6 +15,8 @@ pub spec fn Thread.running(self) -> [Dispatch] {
 
 // Whether a caller that goes by this step still knows just what's running.
 pub spec fn Thread.has_told_what_runs(self, before: Thread, step: Step?) -> Bool {
+  opaque
+
   match step {
     some(:call_handler(_, _)) => is_one_more(@running(), before.running(), :in_handler)
     some(:call_cleanup(_)) => is_one_more(@running(), before.running(), :in_cleanup)
@@ -23,6 +25,22 @@ pub spec fn Thread.has_told_what_runs(self, before: Thread, step: Step?) -> Bool
     some(:land(landing)) => @running() == before.running() and landing.nesting == @running().size
     some(:thread_ended) => before.running().is_empty()
     else => @running() == before.running()
+  }
+}
+
+// Whether a move of an unwind has cut short the innermost running handler or cleanup if it had to,
+// and not otherwise. It has to once its own frames are gone, if the fault was accepted outside it.
+pub spec fn Thread.has_superseded_rightly(self, before: Thread, step: Step?) -> Bool {
+  opaque
+
+  if not before.has_accepted_fault() { return false }
+  base = before.running().last()?.base else return true
+  is_accepted_outside = before.history.of(before.leading_fault()).last_height() <= base
+  match step {
+    some(:decided(:superseded) | :cleanup_superseded) =>
+      is_accepted_outside and @stack.slots.size == base
+    some(:land(_)) => not is_accepted_outside
+    else => @stack.slots.size >= base
   }
 }
 
