@@ -118,6 +118,23 @@ pub type Kernel {
     }
   }
 
+  // No other call brings a process to life, so one that has ended stays that way.
+  claim every pub method except [add_process] {
+    every process: ProcessId {
+      if @is_process_alive(process) { (old self).is_process_alive(process) }
+    }
+  }
+
+  // A thread stays in its process, and no other call changes how it has ended.
+  claim every pub method except [step] {
+    every thread: ThreadId {
+      if @threads.has(thread.id) and (old self).threads.has(thread.id) {
+        @state(thread).process == (old self).state(thread).process
+          and @state(thread).life == (old self).state(thread).life
+      }
+    }
+  }
+
   // No other call puts a frame on a stack.
   claim every pub method except [enter] {
     every thread: ThreadId { @slots(thread).is_prefix_of((old self).slots(thread)) }
@@ -135,7 +152,10 @@ pub fn Kernel.new(max_nesting: NestingLimit = 4) -> Kernel {
 }
 
 pub fn Kernel.add_process(edit self) -> ProcessId {
-  claim @is_process_alive(result) and not (old self).is_process_alive(result)
+  claim not (old self).processes.has(result.id)
+  claim every process: ProcessId {
+    @is_process_alive(process) == (process == result or (old self).is_process_alive(process))
+  }
 
   ProcessId { id: @processes.add(Process {}) }
 }
@@ -481,6 +501,9 @@ pub fn Kernel.step(edit self, thread: ThreadId, now: Duration) -> Step fails Ref
         == (result is not :thread_ended | :decided(:unhandled | :too_deep))
   }
 
+  // A step never takes a thread's end for its process's, or the other way round.
+  claim if succeeds { @tells_true_end(old self, thread, result) }
+
   // A thread goes on from a fault only if a handler said to resume. Whatever is called for may run.
   claim if succeeds { @lets_run(old self, thread, result) }
 
@@ -637,7 +660,7 @@ fn Kernel.move_within(edit self, thread: ThreadId, process: ProcessId, now: Dura
 
 fn Kernel.give_up(edit self, thread: ThreadId, process: ProcessId) -> Step? {
   require @threads.has(thread.id)
-  proved require process == @state(thread).process and not @is_thread_alive(thread)
+  proved require process == @state(thread).process and @has_lost_process(thread)
 
   claim every now: Duration { @has_moved(old self, thread, now, result) }
 

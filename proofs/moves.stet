@@ -82,7 +82,14 @@ spec fn Kernel.ends_rightly(self, before: Kernel, thread: ThreadId, step: Step?)
   require @has_thread_of(before, thread)
 
   was_alive = before.is_thread_alive(thread)
-  match step {
+  is_true_end = if step is some(last) {
+    @tells_true_end(before, thread, last)
+  } else {
+    @has_lost_process(thread) == before.has_lost_process(thread)
+      and (was_alive or before.has_lost_process(thread))
+  }
+
+  is_true_end and match step {
     some(:thread_ended) => not @is_thread_alive(thread) and @state(thread).life is :unwound
     some(:decided(:unhandled | :too_deep)) => not @is_thread_alive(thread)
     some(:process_ended) =>
