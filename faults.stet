@@ -71,6 +71,7 @@ pub type Kernel {
   }
 
   claim every pub method { @max_nesting == old @max_nesting }
+  claim every pub method except [set_system_handler] { @system_handler == old @system_handler }
 
   // No other call touches a thread. Each of these claims that it leaves all but one alone.
   claim every pub method except [
@@ -146,13 +147,14 @@ pub type Kernel {
   }
 
 pub fn Kernel.new(max_nesting: NestingLimit = 4) -> Kernel {
-  claim result.max_nesting == max_nesting
+  claim result.max_nesting == max_nesting and result.system_handler is none
 
   Kernel { max_nesting, processes: IdMap.new(), threads: IdMap.new() }
 }
 
 pub fn Kernel.add_process(edit self) -> ProcessId {
   claim not (old self).processes.has(result.id)
+  claim @handlers(result) == [none, none, @system_handler]
   claim every process: ProcessId {
     @is_process_alive(process) == (process == result or (old self).is_process_alive(process))
   }
@@ -163,6 +165,7 @@ pub fn Kernel.add_process(edit self) -> ProcessId {
 // Kills the process, if it hasn't ended, and forgets it. No cleanup runs. Its threads stay until
 // they're removed, so that `step` can report the faults that they were dispatching.
 pub fn Kernel.remove_process(edit self, process: ProcessId) fails Refusal {
+  claim succeeds == (old self).processes.has(process.id) and not @processes.has(process.id)
   claim every other: ProcessId {
     @is_process_alive(other) == (other != process and (old self).is_process_alive(other))
   }
@@ -191,10 +194,11 @@ pub fn Kernel.add_thread(edit self, process: ProcessId) -> ThreadId fails Refusa
   ThreadId { id: @threads.add(Thread.new(process, @max_nesting)) }
 }
 
-// Forgets a thread that has ended, or has left all its frames. It's refused while that would lose a
-// cleanup or the report of a fault.
+// Forgets a thread that has ended, or has left all its frames. One that has faulted has to be
+// stepped until it goes on or ends, so that no cleanup or report of a fault is lost.
 pub fn Kernel.remove_thread(edit self, thread: ThreadId) fails Refusal {
-  claim if succeeds { not @is_thread_alive(thread) }
+  claim succeeds == (old self).is_finished(thread)
+  claim if succeeds { not @threads.has(thread.id) }
 
   // No fault's report is lost, and nor is a live thread's cleanup.
   claim if succeeds {
@@ -205,7 +209,7 @@ pub fn Kernel.remove_thread(edit self, thread: ThreadId) fails Refusal {
   claim @keeps_other_threads(old self, thread)
 
   found = @threads.get(thread.id) else fail :no_such_thread
-  has_live_frames = found.stack.height() > 0 and @is_process_alive(found.process)
+  has_live_frames = found.stack.height() > 0 and @is_thread_alive(thread)
   if has_live_frames or found.nesting > 0 { fail :in_use }
   _ = @threads.remove(thread.id)
 }
@@ -242,6 +246,7 @@ pub fn Kernel.set_system_handler(edit self, handler: OutsideHandler?) {
 
 // Returns a thread's frames, outermost first, even if its process has ended.
 pub fn Kernel.frames(self, thread: ThreadId) -> List<Frame> fails Refusal {
+  claim succeeds == @threads.has(thread.id)
   claim if succeeds { result == @slots(thread).map(slot => slot.frame) }
 
   found = @threads.get(thread.id) else fail :no_such_thread
@@ -503,6 +508,7 @@ pub fn Kernel.step(edit self, thread: ThreadId, now: Duration) -> Step fails Ref
 
   // A step never takes a thread's end for its process's, or the other way round.
   claim if succeeds { @tells_true_end(old self, thread, result) }
+  claim if succeeds and result is :thread_ended | :process_ended { @is_finished(thread) }
 
   // A thread goes on from a fault only if a handler said to resume. Whatever is called for may run.
   claim if succeeds { @lets_run(old self, thread, result) }
