@@ -375,6 +375,7 @@ pub fn Thread.record(self) -> Record fails Refusal {
   if top.last > 0 {
     frames = @stack.handlers_between(top.first, top.last, proof_only(account.heights))
     for index, frame in frames {
+      // The entries so far are the start of the fault's account.
       invariant entries == account.entries[..top.frames_start() + index]
 
       reply: Reply = if index == frames.size - 1 { top.last_reply } else { :answered(:pass) }
