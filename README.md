@@ -74,7 +74,8 @@ says `:decided(:superseded)` for a handler, or `:cleanup_superseded` for a clean
 innermost one that's running. Drop it, and don't call `answer` or `finish_cleanup` for it.
 
 Waking threads is your scheduler's job: after `:send` or `:wait`, step the thread again when the
-reply comes, when the server ends, or at the deadline.
+reply comes, when the server ends, or at the deadline. When a process ends, step each of its threads
+until it says `:process_ended`, to get the records of the faults that they were dispatching.
 
 ## What's proved
 
@@ -89,6 +90,10 @@ These hold for any order of calls, any nesting limit and any frames, even ones t
   removes a frame that has a cleanup without calling for it.
 - An unwind never removes the frame that accepted, and `:land` leaves that frame on top.
   `:thread_ended` comes only after an outside handler has accepted, and leaves no frame.
+- A running handler or cleanup is cut short exactly when a fault is accepted outside it, once its own
+  frames are gone and before any other is unwound. A step always says so, unless the process ends.
+  So a landing's `nesting` is the number that have been called for, and haven't returned or been
+  superseded.
 - `:resume` comes only after a handler has answered `:resume`.
 
 **Asking**
@@ -102,8 +107,10 @@ These hold for any order of calls, any nesting limit and any frames, even ones t
   asks someone later in the chain, or reports that nobody took the fault.
 - A thread dies only by `:thread_ended`, by `remove_thread` or with its process. A process dies only
   by `remove_process`, or by a fault of its own that's unhandled or too deep.
-- A fault is too deep exactly when its thread is already dispatching as many as the limit. The next
-  step then ends its process, and no step changes another process.
+- `:process_ended` comes only once the thread's process has ended, and `:thread_ended` never does.
+  Nothing that has ended comes back to life, unless a removed id is reused (see below).
+- A fault is too deep exactly when its thread is already running as many handlers and cleanups as the
+  limit. The next step then ends its process, and no step changes another process.
 
 **Records**
 - `step` says `:decided` at most once for each fault. It has said it for all of a thread's faults by
@@ -114,6 +121,9 @@ These hold for any order of calls, any nesting limit and any frames, even ones t
 **Calls**
 - A refused call changes nothing. `enter`, `leave`, `raise`, `answer` and `finish_cleanup` are
   refused only out of turn. None of those, nor `reply` or `step`, changes another thread.
+- `remove_process` and `frames` are refused only for an unknown id. `remove_thread` is taken exactly
+  when the thread has no fault left to step through, and is dead or has no frames. That's always so
+  after `:thread_ended` or `:process_ended`.
 - `leave`, `raise`, `step`, `answer`, `reply` and `finish_cleanup` always end, and never allocate,
   free or recurse. They never panic, except that `raise` would after a thread's 2^56th fault.
 
@@ -124,14 +134,12 @@ history of each fault, which only proofs keep.
 
 They cover what the dispatcher says, and not what you do about it. You have to step each thread, run
 each cleanup that `step` or `leave` hands you, and pass a `now` that doesn't go backward. `reply`
-takes your word for who is replying. A process that ends runs no cleanups.
+takes your word for who is replying. An id from another `Kernel` isn't refused, and may name one of
+this kernel's threads or processes. A process that ends runs no cleanups.
 
 These are only tested:
 - That a removed id is never given out again, so a dead server stays dead. That rests on std's `IdMap`.
-- Exactly which faults still count toward the limit after a nested fault's unwind, and so which of
-  the handlers and cleanups under it are still running.
-- Which `Refusal` a refused call gives, that `remove_thread` isn't refused needlessly, and how a
-  record reads as text.
+- Which `Refusal` a refused call gives, and how a record reads as text.
 - The size of the reserved stack, which test/reserved_stack.sh measures in an optimized build.
 
 tests/ has examples, and compares random runs of three threads with a slow, plain dispatcher. The runs
