@@ -1,45 +1,35 @@
 # Notes
 
 ## Open questions about the spec
-- **Must a voice on the reader's own thread be unable to silence it?** Today it can, in three ways.
-  With the default limit, a voice that's four frames deep, and whose handler always faults, nests
-  too deep and ends the reader's process before the reader is asked. A handler that answers `:resume`
-  without mending anything faults forever, and the reader is never asked. And a handler or a cleanup
-  can loop forever. No call stops just that thread. Only a process of its own protects the reader
-  from all three. The alternative is a cap on repeated resumes, and a call that unwinds and ends one
-  thread. Ending the process for too deep a fault is what the spec asks.
-- **Who is asked about a fault inside a handler?** The debugger, the frames that the handler itself
-  entered, the frames outside the handler's own frame, and then the process and system handlers. The
-  faulting handler and those that have already passed are left out, so a broken handler isn't called
-  to mend itself.
-- **And inside a cleanup?** The same, but the frames that are waiting to be unwound are left out. A
-  voice whose cleanup faults can't catch that fault and so cancel its own unwinding.
-- **What does it mean for an outside handler to accept?** It has no frame to go to, so the whole
-  thread is unwound and ends, and its process lives on. It can also resume the thread, or pass.
-- **What if nobody takes a fault?** Its process ends. Nobody accepted, so no cleanup runs, and the
-  frames stay as they were for a post-mortem. The same goes for nesting beyond the limit. So
-  "exactly once" is read as: once for each frame that is left or unwound. If it's a cleanup's fault
-  that ends the process, the rest of that unwind's cleanups don't run either. The alternative is to
-  drop that cleanup and go on unwinding.
-- **What is the nesting limit?** The spec gives none. It's an option, and 4 by default.
-- **Can a frame's handler or cleanup time out?** No. The spec gives time limits to outside handlers
-  only, so one that loops forever holds its own thread, as any other loop would.
-- **Does a handler that has been removed or replaced lose a request that it was already sent?** No.
-  Until the deadline, a detached debugger can still accept, and so end the thread. So can a server
-  that's stopped by a fault of its own. The alternative is to pass the fault onward at once.
+- **Should a watchdog's own unwind be able to end the process?** It can, whatever the allowance. A
+  cleanup that enters a frame with a cleanup and then faults or hangs, and whose new cleanup does the
+  same, nests one deeper each time, and the spec ends the process at the limit. So a hostile voice
+  still needs a process of its own. The alternative is to drop such cleanups without running them,
+  which breaks rule 2.
 
 ## Rules that must always hold
 1. No frame is unwound until a handler has accepted the fault.
-2. Each cleanup runs exactly once, innermost first, even if cleanups fault.
+2. Each cleanup runs exactly once, innermost first, even if cleanups fault. That's once for each frame
+   that is left or unwound: a process that has ended runs no more cleanups.
 3. A fault is offered to the debugger, the frames from the innermost out, the process handler and the
-   system handler, in that order, until one takes it.
+   system handler, in that order, until one takes it. One that's sent to a watchdog skips the frames
+   inside that.
 4. A dead or silent outside handler passes the fault onward, and a late reply changes nothing.
 5. Nesting beyond the limit ends the faulting process, and no other.
 6. Each fault yields one record, which says truly who was asked and what they answered.
 7. Dispatch needs nothing but its reserved stack: no heap, and no recursion.
 8. While its process lives, no handler or cleanup is cut short unless a step says so.
+9. A voice can't get around a watchdog on duty. No step says to run at or past its deadline, and no
+   handler inside it is offered its overdue fault, or a fault beyond its allowance.
 
 ## Other rules
+- A fault inside a handler goes to the debugger, the frames that the handler itself entered, the frames
+  outside the handler's own frame, and then the process and system handlers. The faulting handler and
+  those that have already passed are left out, so a broken handler isn't called to mend itself.
+- A fault inside a cleanup does the same, but the frames that are waiting to be unwound are left out.
+  A voice whose cleanup faults can't catch that fault and so cancel its own unwinding.
+- If nobody takes a fault, or it's too deep, its process ends. No cleanup runs, and the frames stay as
+  they were for a post-mortem.
 - The frame that accepts stays on the stack with its handler, and its cleanup runs when it's left.
 - A handler or a cleanup has to leave the frames that it entered before it returns, and can't leave
   any others.
@@ -53,9 +43,29 @@
 - `:resume` isn't checked. If the cause wasn't mended, the thread just raises a new fault.
 - An outside handler is dead once its server thread or that thread's process has ended. It stays set,
   and is recorded as `died`, until it's replaced. One that timed out is asked again for the next fault.
+- A request that has been sent stands until its deadline, even if its handler is removed or replaced,
+  or its server is stopped by a fault of its own.
 - If a step finds a handler both dead and late, it's recorded as `died`.
 - An answer that came in time stands, even if its server then dies.
 - A thread that serves a handler isn't asked about its own fault. That's recorded as `own_fault`.
 - A handler that isn't set has no entry in the record.
 - When a process ends, all its threads stop with no cleanups, even in the middle of an unwind. Each
   fault that they hadn't reported still yields a record. A process outlives its last thread.
+
+### Watchdogs
+- A watchdog is on duty when a fault raised now could reach its handler, by the first two rules above.
+  Being at the nesting limit doesn't take it off duty. Once the thread lands in it, it's an ordinary
+  frame.
+- A step that would have said `:run`, at or after the deadline of a watchdog on duty, raises an
+  `overdue` fault for the outermost that's late. Nothing else notices a deadline. That fault is nested
+  like any other, so it can be too deep. One that the caller raises is never a watchdog's.
+- A deadline becomes the step's time plus the limit when a step resumes from that watchdog's overdue
+  fault, whoever answered, or calls for a cleanup in an unwind that the watchdog accepted. Time off
+  duty, or waiting for an outside handler, counts like any other.
+- A fault that the debugger doesn't take counts once against every watchdog on duty, at the step where
+  its search reaches the frames. A watchdog is spent once its count exceeds its allowance, and counts
+  never go down.
+- The fault is then sent to the outermost watchdog on duty that's spent, or whose overdue fault it is.
+  The frames inside that are treated as having passed, but have no entry in the record.
+- A record names a watchdog only if the fault got as far as its handler. So it names none if the
+  debugger took the fault, or it was too deep, or the process ended first.
