@@ -18,6 +18,7 @@ import ./rules/search {
 import ./stack { Slot }
 import ./thread { Dispatch, Phase, Thread, Wait, is_one_more, is_orderly, next_fault_number }
 
+pub type Allowance = protocol.Allowance
 pub type Answer = protocol.Answer
 pub type Cause = protocol.Cause
 pub type Entry = record.Entry
@@ -35,6 +36,7 @@ pub type Request = protocol.Request
 pub type Role = protocol.Role
 pub type Step = protocol.Step
 pub type Timeout = protocol.Timeout
+pub type Watchdog = protocol.Watchdog
 
 // An id is never given out twice. Use it only with the Kernel that it came from.
 pub type ProcessId { id: Id<Process> }
@@ -78,6 +80,7 @@ pub type Kernel {
     add_thread,
     remove_thread,
     enter,
+    enter_watchdog,
     leave,
     raise,
     answer,
@@ -137,7 +140,7 @@ pub type Kernel {
   }
 
   // No other call puts a frame on a stack.
-  claim every pub method except [enter] {
+  claim every pub method except [enter, enter_watchdog] {
     every thread: ThreadId { @slots(thread).is_prefix_of((old self).slots(thread)) }
   }
 
@@ -270,8 +273,46 @@ pub fn Kernel.enter(edit self, thread: ThreadId, frame: Frame) fails Refusal {
   @threads.at(thread.id).enter(frame)
 }
 
+// The thread calls a function whose frame is a watchdog, with a deadline of `now` plus its limit.
+// The frame has to have a handler.
+pub fn Kernel.enter_watchdog(
+  edit self,
+  thread: ThreadId,
+  frame: Frame,
+  watchdog: Watchdog,
+  now: Duration,
+) fails Refusal {
+  spec before = (old self).slots(thread)
+
+  claim succeeds == ((old self).is_running(thread) and frame.has_handler)
+  claim if succeeds {
+    @slots(thread).size == before.size + 1
+      and @slots(thread)[before.size].frame == frame
+      and @state(thread).own_frames() == (old self).state(thread).own_frames() + 1
+  }
+
+  claim @keeps_other_threads(old self, thread)
+
+  @check_alive(thread)
+  @threads.at(thread.id).enter_watchdog(frame, watchdog, now)
+}
+
 // The calls from here to `step` use no heap. They don't recurse either, since `never panics`
 // refuses any recursion, however shallow.
+
+// Returns the earliest deadline among the thread's watchdogs on duty, which is when to interrupt it
+// and call `step`. It's none if there are none, or the thread is stopped or has ended.
+pub fn Kernel.next_deadline(self, thread: ThreadId) -> Duration? fails Refusal {
+  claim succeeds == @threads.has(thread.id)
+
+  claim never allocates
+  claim never frees
+  claim never panics
+  claim terminates
+
+  found = @threads.get(thread.id) else fail :no_such_thread
+  if @is_thread_alive(thread) { found.next_deadline() } else { none }
+}
 
 // The thread returns from a function. If the frame has a cleanup, run that next, as ordinary code.
 pub fn Kernel.leave(edit self, thread: ThreadId) -> Frame fails Refusal {

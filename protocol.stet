@@ -28,6 +28,12 @@ pub type Timeout = Duration where it > 0s
 // A handler that is reached by a message. It's dead once the thread that serves it has ended.
 pub data OutsideHandler { server: ThreadId, timeout: Timeout }
 
+pub type Allowance = Int where it >= 0
+
+// How long the code inside a frame may run, and how many faults it may have, before the frame's
+// handler is called ahead of that code's own.
+pub data Watchdog { limit: Timeout, allowance: Allowance }
+
 // The message to an outside handler, which hands it back with its answer. `number` counts the
 // thread's faults from 1, so that an answer can't be taken for that of another fault.
 pub data Request {
@@ -78,6 +84,7 @@ pub table Refusal | message: Str {
   not_awaited     | "the request has been answered or given up on"
   no_record       | "the thread's last step didn't decide a fault"
   in_use          | "the thread still has frames to leave, or faults to step through"
+  no_handler      | "a watchdog's frame has to have a handler"
 }
 
 Refusal is Shown {

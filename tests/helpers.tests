@@ -1,6 +1,6 @@
 import ../faults {
-  Answer, Fault, Frame, Kernel, NestingLimit, OutsideHandler, ProcessId, Request, Role, Step,
-  ThreadId,
+  Allowance, Answer, Fault, Frame, Kernel, NestingLimit, OutsideHandler, ProcessId, Request, Role,
+  Step, ThreadId, Timeout, Watchdog,
 }
 
 pub const crash = Fault { cause: :bad_access, address: 0x10 }
@@ -23,9 +23,14 @@ pub fn Rig.new(frames: [Frame], max_nesting: NestingLimit = 4) -> Rig {
 }
 
 pub fn Rig.enter(edit self, frame: Frame) { @kernel.enter(@thread, frame) }
+pub fn Rig.deadline(self) -> Duration? { @kernel.next_deadline(@thread) }
 pub fn Rig.step(edit self) -> Step { @kernel.step(@thread, @now) }
 pub fn Rig.record(self) -> Text { "{@kernel.record(@thread)}" }
 pub fn Rig.ids(self) -> List<u64> { @kernel.frames(@thread).map(frame => frame.id) }
+
+pub fn Rig.watch(edit self, frame: Frame, limit: Timeout, allowance: Allowance) {
+  @kernel.enter_watchdog(@thread, frame, Watchdog { limit, allowance }, @now)
+}
 
 // Sets an outside handler that has a second to answer, and returns the new process that serves it.
 pub fn Rig.attach(edit self, role: Role) -> ProcessId {

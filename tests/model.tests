@@ -4,10 +4,12 @@
 
 import ../faults {
   Answer, Entry, Fault, Frame, Landing, Outcome, OutsideHandler, ProcessId, Record, Refusal, Reply,
-  Request, Role, Step, ThreadId,
+  Request, Role, Step, ThreadId, Watchdog,
 }
 
 data Entered { serial: Size, frame: Frame }
+
+data ModelWatchdog { watchdog: Watchdog, deadline: Duration }
 
 type Candidate = frame(Entered) | outside(Role)
 type Doing = searching | waiting(Request) | in_handler | in_cleanup | reporting | acting
@@ -25,6 +27,7 @@ type ModelThread {
   process: ProcessId,
   frames: List<Entered> = [],
   faults: List<ModelFault> = [],
+  watchdogs: Map<Entered, ModelWatchdog> = Map(),
   entered: Size = 0,
   raised: Size = 0,
   has_ended: Bool = false,
@@ -97,6 +100,28 @@ pub fn Model.enter(edit self, id: ThreadId, frame: Frame) {
   thread.frames_of(thread.faults.size).push(entered)
 }
 
+pub fn Model.enter_watchdog(
+  edit self,
+  id: ThreadId,
+  frame: Frame,
+  watchdog: Watchdog,
+  now: Duration,
+) {
+  @check_alive(id)
+  if not frame.has_handler { fail Refusal.no_handler }
+  @enter(id, frame)
+  edit thread = @threads[id]
+  entered = Entered { serial: thread.entered, frame }
+  thread.watchdogs[entered] = ModelWatchdog { watchdog, deadline: now + watchdog.limit }
+}
+
+pub fn Model.next_deadline(self, id: ThreadId) -> Duration? {
+  @check_known(id)
+  @check_running(id) catch _ { return none }
+  thread = @threads[id]
+  thread.watchdogs_in(thread.line()).map(entered => thread.watchdogs[entered].deadline).min()
+}
+
 pub fn Model.leave(edit self, id: ThreadId) -> Frame {
   @check_running(id)
   edit thread = @threads[id]
@@ -106,12 +131,22 @@ pub fn Model.leave(edit self, id: ThreadId) -> Frame {
 pub fn Model.raise(edit self, id: ThreadId, fault: Fault) {
   @check_running(id)
   edit thread = @threads[id]
+  to_ask = thread.line()
+  thread.raised += 1
+  during = thread.faults.last()?.record.number
+  record = Record { number: thread.raised, during, fault, entries: [], outcome: :process_ended }
+  thread.faults.push(ModelFault { record, doing: :searching, to_ask })
+  if thread.faults.size > @max_nesting { thread.top().decide(:too_deep) }
+}
+
+// Who could be asked about a fault that was raised now, in order.
+fn ModelThread.line(self) -> List<Candidate> {
   var to_ask: List<Candidate> = [:outside(:debugger)]
-  for entered in reverse thread.frames_of(thread.faults.size) {
+  for entered in reverse @frames_of(@faults.size) {
     if entered.frame.has_handler { to_ask.push(:frame(entered)) }
   }
 
-  if thread.faults.last() is some(outer) {
+  if @faults.last() is some(outer) {
     if outer.target is some(entered) { to_ask.push(:frame(entered)) }
     if outer.doing is :in_handler or outer.target is not none {
       to_ask.append(outer.to_ask.filter(candidate => candidate is :frame(_)))
@@ -119,11 +154,14 @@ pub fn Model.raise(edit self, id: ThreadId, fault: Fault) {
   }
 
   to_ask.append([:outside(:process_handler), :outside(:system_handler)])
-  thread.raised += 1
-  during = thread.faults.last()?.record.number
-  record = Record { number: thread.raised, during, fault, entries: [], outcome: :process_ended }
-  thread.faults.push(ModelFault { record, doing: :searching, to_ask })
-  if thread.faults.size > @max_nesting { thread.top().decide(:too_deep) }
+  to_ask
+}
+
+fn ModelThread.watchdogs_in(self, line: [Candidate]) -> List<Entered> {
+  line.filter_map(candidate => {
+    :frame(entered) = candidate else return none
+    if @watchdogs.has(entered) { some(entered) } else { none }
+  })
 }
 
 pub fn Model.answer(edit self, id: ThreadId, answer: Answer) {
@@ -249,6 +287,7 @@ fn ModelThread.act(edit self) -> Step? {
 
   if target is some(entered) and @frames_of(outer).last() == entered {
     _ = @faults.pop()
+    _ = @watchdogs.swap_remove(entered)
     return :land(Landing { frame: entered.frame, height: @all_frames().size, nesting: outer })
   }
 

@@ -3,6 +3,7 @@
 import random
 import ../faults {
   Answer, Fault, Frame, Kernel, OutsideHandler, ProcessId, Refusal, Request, Role, Step, ThreadId,
+  Watchdog,
 }
 import ./model { Model }
 
@@ -43,6 +44,7 @@ data Run {
   model: Model,
   answer_weights: List<F64>,
   frame_ids: u64,  // How many ids there are before they repeat.
+  watchdog_chance: F64,
   threads: List<Seen> = [],
   removed: List<Seen> = [],
   requests: List<Request> = [],
@@ -52,7 +54,7 @@ data Run {
 }
 
 // Returns the names of the outcomes and other events that the run reached.
-fn run(seed: u64, length: Int) -> Set<Text> {
+fn run(seed: u64, length: Int, watchdog_chance: F64 = 0.0) -> Set<Text> {
   var rng = random.new(seed)
   max_nesting = 1 + rng.below(5)
 
@@ -66,6 +68,7 @@ fn run(seed: u64, length: Int) -> Set<Text> {
     model: Model { max_nesting },
     answer_weights,
     frame_ids,
+    watchdog_chance,
   }
 
   for _ in 0..3 { world.threads.push(world.spawn()) }
@@ -77,6 +80,7 @@ fn run(seed: u64, length: Int) -> Set<Text> {
       expect world.kernel.is_thread_alive(seen.id) == world.model.is_alive(seen.id)
       expect world.kernel.is_process_alive(seen.process) == world.model.live.has(seen.process)
       expect ending(() => world.kernel.record(seen.id)) == ending(() => world.model.record(seen.id))
+      expect world.kernel.next_deadline(seen.id) == world.model.next_deadline(seen.id)
     }
   }
 
@@ -210,6 +214,7 @@ fn Run.use_stale_ids(edit self, seen: Seen) {
   expect @kernel.finish_cleanup(id) fails :no_such_thread
   expect @kernel.step(id, @now) fails :no_such_thread
   expect @kernel.record(id) fails :no_such_thread
+  expect @kernel.next_deadline(id) fails :no_such_thread
   expect @kernel.frames(id) fails :no_such_thread
   expect @kernel.remove_thread(id) fails :no_such_thread
   expect @kernel.is_process_alive(process) == @model.live.has(process)
@@ -225,8 +230,17 @@ fn Run.enter(edit self, who: Int) {
     has_cleanup: @rng.chance(0.6),
   }
 
+  if @watchdog_chance > 0.0 and @rng.chance(@watchdog_chance) { return @enter_watchdog(who, frame) }
   refused = refusal(() => @kernel.enter(id, frame))
   expect refused == refusal(() => @model.enter(id, frame))
+  if refused is none and frame.has_cleanup { @threads[who].cleanups_owed.push(frame) }
+}
+
+fn Run.enter_watchdog(edit self, who: Int, frame: Frame) {
+  id = @threads[who].id
+  watchdog = Watchdog { limit: 1ms * (1 + @rng.below(6)), allowance: @rng.below(5) }
+  refused = refusal(() => @kernel.enter_watchdog(id, frame, watchdog, @now))
+  expect refused == refusal(() => @model.enter_watchdog(id, frame, watchdog, @now))
   if refused is none and frame.has_cleanup { @threads[who].cleanups_owed.push(frame) }
 }
 
@@ -313,6 +327,11 @@ fn Seen.end_call(edit self, is_cleanup: Bool, height: Size) {
 test "the dispatcher agrees with the plain one, and keeps its rules" (seed: u64) {
   set_time_limit(120s)
   _ = run(seed, 1200)
+}
+
+test "it does so with watchdogs too" (seed: u64) {
+  set_time_limit(120s)
+  _ = run(seed, 1200, each(0.15, 0.6))
 }
 
 test "the runs reach the hard cases" {

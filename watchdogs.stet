@@ -1,0 +1,59 @@
+// The frames that a thread has entered as watchdogs, and which of them are on duty.
+//
+// They're kept apart from the stack, so that other frames take no more room or time for them.
+
+part of thread
+
+// The watchdog that's on the frame at `height`.
+pub data Watch { height: Size, limit: Timeout, deadline: Duration, faults_left: Allowance }
+
+// The outermost is first. A method that takes `faults` is given those that are being dispatched.
+pub type Watchdogs { pub readonly watches: List<Watch> = [] }
+
+fn Watchdogs.add(edit self, height: Size, watchdog: Watchdog, now: Duration) {
+  Watchdog { limit, allowance } = watchdog
+  @watches.push(Watch { height, limit, deadline: now + limit, faults_left: allowance })
+}
+
+fn Watchdogs.drop_above(edit self, height: Size) {
+  while @watches.last() is some(watch) and watch.height > height {
+    @watches.truncate(@watches.size - 1)
+  }
+}
+
+fn Watchdogs.earliest_deadline(self, faults: [Dispatch]) -> Duration? {
+  var sweep = Sweep.new(faults), earliest: Duration? = none
+  for watch in reverse @watches {
+    if sweep.is_on_duty(faults, watch.height) {
+      earliest = min(watch.deadline, earliest else watch.deadline)
+    }
+  }
+
+  earliest
+}
+
+// Tells which watchdogs are on duty, if it's asked from the innermost out. It looks at each fault
+// just once, and never at the frames. Those from `level` up have put every frame that's still to
+// come out of line, as far down as `floor`.
+type Sweep { level: Size, floor: Size }
+
+fn Sweep.new(faults: [Dispatch]) -> Sweep { Sweep { level: faults.size, floor: Size.largest() } }
+
+fn Sweep.is_on_duty(edit self, faults: [Dispatch], height: Size) -> Bool {
+  require @level <= faults.size
+
+  while @level > 0 and faults[@level - 1].base >= height {
+    @level -= 1
+    @floor = min(@floor, faults[@level].height_in_line())
+  }
+
+  height <= @floor
+}
+
+// Of the frames that were there before this fault, the ones above this height can't be asked now.
+fn Dispatch.height_in_line(self) -> Size {
+  match @phase {
+    :unwinding | :in_cleanup => @keep
+    else => if @last == 0 { @base } else { @last - 1 }
+  }
+}
