@@ -147,8 +147,8 @@ make calls out of turn, repeat frames' ids, alter requests and use ids that have
 
 ## Size and speed
 
-In an optimized build, a thread's reserved stack is 128 bytes for each level of nesting and one more,
-so 640 by default, however many frames it has. A search skips frames without handlers at no cost.
+In an optimized build, a thread's reserved stack is 144 bytes for each level of nesting and one more,
+so 720 by default, however many frames it has. A search skips frames without handlers at no cost.
 Only `enter`, `record`, `frames` and the calls that add or remove a process or a thread use the heap.
 
 On one x86-64 core, bench/main.stet takes about 60 ns for a fault that's caught one frame out. Each

@@ -472,7 +472,8 @@ pub fn Kernel.reply(edit self, request: Request, answer: Answer, now: Duration) 
 }
 
 // Moves the thread's dispatch on, and says what to do next. `now` is the time since any fixed
-// start, and mustn't go backward.
+// start, and mustn't go backward. If the thread is running and a watchdog on duty is late, this
+// first raises an `overdue` fault.
 pub fn Kernel.step(edit self, thread: ThreadId, now: Duration) -> Step fails Refusal {
   spec before = (old self).slots(thread)
   spec was = (old self).state(thread)
@@ -590,10 +591,11 @@ pub fn Kernel.step(edit self, thread: ThreadId, now: Duration) -> Step fails Ref
 
   claim never allocates
   claim never frees
-  claim never panics
+  claim never panics except [next_fault_number]
   claim terminates
 
   process = @threads.get(thread.id)?.process else fail :no_such_thread
+  if @is_thread_alive(thread) { @threads.at(thread.id).raise_if_overdue(now) }
   loop {
     decreases @threads.at(thread.id).moves_left()
 

@@ -12,6 +12,7 @@ pub type Cause =
   | divide_by_zero
   | stack_overflow
   | breakpoint
+  | overdue  // A watchdog's deadline has come, and the address is its frame's id.
   | other(u32)
 
 // The dispatcher carries a fault to the handlers, and never looks inside it.

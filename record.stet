@@ -17,12 +17,13 @@ pub type Reply =
 pub data Entry { party: Party, reply: Reply }
 
 // `number` counts the thread's faults from 1. If this one happened in a handler or a cleanup,
-// `during` is the number of the fault that that was running for. The entries are in the order of
-// asking.
+// `during` is the number of the fault that that was running for. `sent_to` is the watchdog that it
+// was sent to, skipping any frames inside that. The entries are in the order of asking.
 pub data Record {
   number: Size,
   during: Size?,
   fault: Fault,
+  sent_to: Frame? = none,
   entries: List<Entry>,
   outcome: Outcome,
 }
@@ -31,7 +32,9 @@ Record is Shown {
   fn text(self) -> Text {
     var text = "fault {@number}"
     if @during is some(outer) { text.add(" (during fault {outer})") }
-    text.add(", {@fault.cause} at 0x{@fault.address.hex(1)}:")
+    text.add(", {@fault.cause} at 0x{@fault.address.hex(1)}")
+    if @sent_to is some(watchdog) { text.add(" (sent to watchdog {watchdog.id})") }
+    text.add(":")
     for entry in @entries { text.add(" {entry.party.name()} {entry.reply.words()};") }
     text.add(" {@outcome.name}")
     text

@@ -32,6 +32,16 @@ fn Watchdogs.earliest_deadline(self, faults: [Dispatch]) -> Duration? {
   earliest
 }
 
+// Returns the height of the outermost watchdog on duty whose deadline has come, or 0.
+fn Watchdogs.outermost_late(self, faults: [Dispatch], now: Duration) -> Size {
+  var sweep = Sweep.new(faults), late: Size = 0
+  for watch in reverse @watches {
+    if sweep.is_on_duty(faults, watch.height) and now >= watch.deadline { late = watch.height }
+  }
+
+  late
+}
+
 // Tells which watchdogs are on duty, if it's asked from the innermost out. It looks at each fault
 // just once, and never at the frames. Those from `level` up have put every frame that's still to
 // come out of line, as far down as `floor`.

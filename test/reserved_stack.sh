@@ -6,4 +6,4 @@ set -eu
 stet build bench/memory.stet -o tmp/memory
 size=$(tmp/memory)
 echo "each place of a reserved stack takes $size bytes"
-[ "$size" = 128 ]
+[ "$size" = 144 ]

@@ -18,6 +18,7 @@ type ModelFault {
   record: Record,
   doing: Doing,
   to_ask: List<Candidate>,
+  overdue_for: Entered? = none,
   last_asked: Entered? = none,
   target: Entered? = none,
   own_frames: List<Entered> = [],  // Those that its running handler or cleanup has entered.
@@ -199,11 +200,15 @@ fn Model.try_step(edit self, id: ThreadId, now: Duration) -> Step? {
   edit thread = @threads[id]
   if not before.live.has(thread.process) { return thread.give_up() }
   if thread.has_ended { return :thread_ended }
-  if thread.faults.is_empty() { return :run }
+  if thread.faults.is_empty() { return @run_unless_late(id, now) }
 
   match thread.top().doing {
-    :in_handler | :in_cleanup => return :run
-    :searching => return thread.top().ask_next(before, id, now)
+    :in_handler | :in_cleanup => return @run_unless_late(id, now)
+    :searching => {
+      is_past_debugger = thread.top().to_ask.first() is not some(:outside(:debugger))
+      if is_past_debugger and thread.top().last_asked is none { thread.reach_frames() }
+      return thread.top().ask_next(before, id, now)
+    }
     :waiting(request) => {
       is_alive = before.is_alive(request.server)
       if is_alive and now < request.deadline { return :wait(request.deadline) }
@@ -217,6 +222,22 @@ fn Model.try_step(edit self, id: ThreadId, now: Duration) -> Step? {
   outcome = thread.top().record.outcome
   if outcome is :unhandled | :too_deep { @kill(before.threads[id].process) }
   :decided(outcome)
+}
+
+fn Model.run_unless_late(edit self, id: ThreadId, now: Duration) -> Step? {
+  thread = copy @threads[id]
+  on_duty = thread.watchdogs_in(thread.line())
+  late = on_duty.last_where(entered => now >= thread.watchdogs[entered].deadline) else return :run
+  @raise(id, Fault { cause: :overdue, address: late.frame.id })
+  @threads[id].top().overdue_for = late
+  none
+}
+
+fn ModelThread.reach_frames(edit self) {
+  edit top = @top()
+  watchdog = top.overdue_for else return
+  top.record.sent_to = watchdog.frame
+  while top.to_ask[0] != :frame(watchdog) { _ = top.to_ask.remove(0) }
 }
 
 fn ModelFault.ask_next(edit self, model: Model, id: ThreadId, now: Duration) -> Step? {

@@ -128,14 +128,11 @@ fn Run.act(edit self, action: Action, who: Int) {
       if frame.has_cleanup { expect @threads[who].cleanups_owed.pop() == frame }
     }
     :raise => {
-      fault = Fault { cause: :bad_access, address: u64(@rng.below(2)) }
+      address = u64(@rng.below(2))
+      fault = Fault { cause: if address == 0 { :bad_access } else { :overdue }, address }
       refused = refusal(() => @kernel.raise(id, fault))
       expect refused == refusal(() => @model.raise(id, fault))
-      if refused is none {
-        edit seen = @threads[who]
-        seen.raised += 1
-        seen.unreported.push(seen.raised)
-      }
+      if refused is none { @threads[who].note_fault() }
     }
     :answer => {
       refused = refusal(() => @kernel.answer(id, answer))
@@ -266,12 +263,18 @@ fn Run.set_handler(edit self, process: ProcessId) {
 fn Run.step(edit self, who: Int) {
   id = @threads[who].id
   before = @kernel.frames(id)
+  is_late = @kernel.next_deadline(id) is some(deadline) and @now >= deadline
   step = @kernel.step(id, @now)
   expect step == @model.step(id, @now)
   after = @kernel.frames(id)
   expect after == before[..after.size]
 
   edit seen = @threads[who]
+  if is_late {
+    expect step != :run
+    seen.note_fault()
+  }
+
   if after != before { expect seen.is_unwind_allowed }
   match step {
     :send(request) => @requests.push(request)
@@ -303,6 +306,11 @@ fn Run.step(edit self, who: Int) {
 
   // A thread that has ended may stay for a while, and be called on.
   if step is :thread_ended | :process_ended and @rng.chance(0.8) { expect @remove_thread(who) }
+}
+
+fn Seen.note_fault(edit self) {
+  @raised += 1
+  @unreported.push(@raised)
 }
 
 // Keeps track of what's running, going only by what the steps say.
