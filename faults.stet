@@ -687,7 +687,7 @@ fn Kernel.move_within(edit self, thread: ThreadId, process: ProcessId, now: Dura
 
   claim @has_moved(old self, thread, now, result)
 
-  step = @threads.at(thread.id).step()
+  step = @threads.at(thread.id).step(now)
   prove if step is none and (old self).state(thread).is_searching() {
     @has_same_chain(old self, thread)
   }

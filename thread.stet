@@ -351,7 +351,7 @@ table phase_after(role: Role, answer: Answer) -> Phase {
 
 // Makes one move, and returns none if the caller has no part in it. An outside handler's turn is
 // left to `offer` and `check_wait`.
-pub fn Thread.step(edit self) -> Step? {
+pub fn Thread.step(edit self, now: Duration) -> Step? {
   proved require @life is not :abandoned
 
   claim is_orderly(old @stack.slots, @stack.slots, result)
@@ -369,11 +369,12 @@ pub fn Thread.step(edit self) -> Step? {
     :searching => @ask_next_frame()
     :decided(outcome) => @report(outcome)
     :reported(:resumed) => {
+      @watchdogs.renew(@top().overdue_for, now)
       @stack.rewind_chain(@top().first)
       @nesting -= 1
       :resume
     }
-    :reported(:accepted) | :unwinding => @unwind()
+    :reported(:accepted) | :unwinding => @unwind(now)
     :reported(:superseded) => {
       @nesting -= 1
       none
@@ -476,7 +477,7 @@ fn Thread.report(edit self, outcome: Outcome) -> Step {
 
 // Unwinds for the fault on top, as far as the next cleanup, the accepting frame, or the end of the
 // handler or cleanup that faulted.
-fn Thread.unwind(edit self) -> Step? {
+fn Thread.unwind(edit self, now: Duration) -> Step? {
   require @nesting > 0
   proved require @phase() is some(:reported(:accepted) | :unwinding)
 
@@ -496,6 +497,7 @@ fn Thread.unwind(edit self) -> Step? {
   @reserved[level].base = @stack.height()
   @reserved[level].phase = :unwinding
   if cleanup is some(frame) {
+    @watchdogs.renew(keep, now)
     @reserved[level].phase = :in_cleanup
     return :call_cleanup(frame)
   }

@@ -21,6 +21,14 @@ fn Watchdogs.drop_above(edit self, height: Size) {
   }
 }
 
+// Gives the watchdog at this height its whole limit again, if there is one.
+fn Watchdogs.renew(edit self, height: Size, now: Duration) {
+  index = @watches.partition_point(watch => watch.height < height)
+  if index < @watches.size and @watches[index].height == height {
+    @watches[index].deadline = now + @watches[index].limit
+  }
+}
+
 fn Watchdogs.earliest_deadline(self, faults: [Dispatch]) -> Duration? {
   var sweep = Sweep.new(faults), earliest: Duration? = none
   for watch in reverse @watches {

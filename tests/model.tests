@@ -215,7 +215,7 @@ fn Model.try_step(edit self, id: ThreadId, now: Duration) -> Step? {
       thread.top().hear(if is_alive { :timed_out } else { :died })
       return none
     }
-    :acting => return thread.act()
+    :acting => return thread.act(now)
     :reporting => thread.top().doing = :acting
   }
 
@@ -297,10 +297,11 @@ fn ModelFault.decide(edit self, outcome: Outcome) {
 }
 
 // Acts on a fault that has been reported.
-fn ModelThread.act(edit self) -> Step? {
+fn ModelThread.act(edit self, now: Duration) -> Step? {
   outcome = @top().record.outcome
   target = @top().target
   outer = @faults.size - 1
+  if outcome is :resumed { @renew(copy @top().overdue_for, now) }
   if outcome is :resumed | :superseded {
     _ = @faults.pop()
     return if outcome is :resumed { :resume } else { none }
@@ -315,6 +316,7 @@ fn ModelThread.act(edit self) -> Step? {
   if @frames_of(outer).pop()?.frame is some(frame) {
     if not frame.has_cleanup { return none }
     @top().doing = :in_cleanup
+    @renew(target, now)
     return :call_cleanup(frame)
   }
 
@@ -329,6 +331,12 @@ fn ModelThread.act(edit self) -> Step? {
   overtaken.decide(:superseded)
   @faults.push(overtaken)
   none
+}
+
+fn ModelThread.renew(edit self, frame: Entered?, now: Duration) {
+  if frame is some(entered) and edit @watchdogs.get(entered) is some(found) {
+    found.deadline = now + found.watchdog.limit
+  }
 }
 
 fn ModelThread.give_up(edit self) -> Step? {

@@ -1,4 +1,4 @@
-import ../faults { Fault, Landing, NestingLimit, Step }
+import ../faults { Fault, Landing, NestingLimit, OutsideHandler, Step }
 import ./helpers { Rig, both, cleanup, handler, sent }
 
 const crash = Fault { cause: :bad_access, address: 5 }
@@ -93,7 +93,7 @@ test "a hung voice is interrupted at the deadline, and its own handler isn't ask
   expect rig.step_at(100ms) == :call_handler(handler(1), overdue(1))
   expect rig.answer(:accept) == :decided(:accepted)
   expect rig.record() == "fault 1, overdue at 0x1 (sent to watchdog 1): frame 1 accepted; accepted"
-  expect rig.step_at(110ms) == :call_cleanup(both(2))
+  expect rig.step_at(110ms) == :call_cleanup(both(2)) and rig.deadline() == 210ms
   expect rig.finish_cleanup() == :land(Landing { frame: handler(1), height: 1 })
   expect rig.deadline() is none and rig.step_at(900ms) == :run
 }
@@ -157,4 +157,59 @@ test "skipped frames count as having passed, and the search goes on outward" {
   _ = rig.answer(:accept)
   expect rig.record()
     == "fault 1, overdue at 0x1a (sent to watchdog 26): frame 26 passed; frame 2 accepted; accepted"
+}
+
+test "a hung cleanup is superseded, and the next has the whole limit" {
+  var rig = speaking()
+  rig.enter(cleanup(3))
+  _ = rig.step_at(100ms)
+  _ = rig.answer(:accept)
+  expect rig.step() == :call_cleanup(cleanup(3))
+  expect rig.step_at(199ms) == :run
+  expect rig.step_at(200ms) == :call_handler(handler(1), overdue(1))
+  expect rig.answer(:accept) == :decided(:accepted)
+  expect rig.record()
+    == "fault 2 (during fault 1), overdue at 0x1 (sent to watchdog 1): frame 1 accepted; accepted"
+  expect rig.step() == :cleanup_superseded
+  expect rig.step() == :call_cleanup(both(2)) and rig.deadline() == 300ms
+  expect rig.finish_cleanup() == :land(Landing { frame: handler(1), height: 1 })
+}
+
+test "a debugger can give more time, and the faults that it takes aren't counted" {
+  var rig = speaking()
+  server = rig.kernel.add_thread(rig.kernel.add_process())
+  rig.kernel.set_debugger(rig.process, OutsideHandler { server, timeout: 500ms })
+  for _ in 0..3 {
+    expect rig.reply(sent(rig.raise(crash)), :resume) == :decided(:resumed)
+    expect rig.step() == :resume
+  }
+
+  request = sent(rig.step_at(100ms))
+  expect request.fault == overdue(1)
+  rig.now = 300ms
+  expect rig.reply(request, :resume) == :decided(:resumed)
+  expect rig.record() == "fault 4, overdue at 0x1: debugger resumed; resumed"
+  expect rig.step() == :resume and rig.deadline() == 400ms
+  expect rig.reply(sent(rig.raise(crash)), :pass) == :call_handler(both(2), crash)
+}
+
+test "resuming renews only the late watchdog, and of two that are late the outer one is called" {
+  var rig = speaking()
+  rig.watch(handler(3), 30ms, 50)
+  rig.enter(handler(4))
+  expect rig.deadline() == 30ms
+  expect rig.step_at(30ms) == :call_handler(handler(3), overdue(3))
+  expect rig.answer(:resume) == :decided(:resumed)
+  expect rig.record() == "fault 1, overdue at 0x3 (sent to watchdog 3): frame 3 resumed; resumed"
+  expect rig.step() == :resume and rig.deadline() == 60ms
+  expect rig.step_at(100ms) == :call_handler(handler(1), overdue(1))
+}
+
+test "a voice's own unwind gains it no time" {
+  var rig = speaking()
+  rig.enter(cleanup(3))
+  rig.now = 90ms
+  _ = rig.raise(crash)
+  _ = rig.answer(:accept)
+  expect rig.step() == :call_cleanup(cleanup(3)) and rig.deadline() == 100ms
 }
