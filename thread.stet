@@ -444,7 +444,7 @@ fn Thread.ask_next_frame(edit self) -> Step? {
 
   // Moving the chain past the frames inside a watchdog leaves them as if they had passed.
   if @top().last == 0 {
-    watchdog = @top().overdue_for
+    watchdog = @watchdogs.count_fault(@reserved[..@nesting], @top().overdue_for)
     @top().sent_to = watchdog
     if watchdog > 0 { @stack.rewind_chain(watchdog) }
   }

@@ -4,7 +4,8 @@
 
 part of thread
 
-// The watchdog that's on the frame at `height`.
+// The watchdog that's on the frame at `height`. Any fault that finds it with no `faults_left` is
+// beyond its allowance.
 pub data Watch { height: Size, limit: Timeout, deadline: Duration, faults_left: Allowance }
 
 // The outermost is first. A method that takes `faults` is given those that are being dispatched.
@@ -48,6 +49,20 @@ fn Watchdogs.outermost_late(self, faults: [Dispatch], now: Duration) -> Size {
   }
 
   late
+}
+
+// Counts a fault against each watchdog on duty. Returns the height of the outermost of them that's
+// now spent or is at `overdue_for`, or 0.
+fn Watchdogs.count_fault(edit self, faults: [Dispatch], overdue_for: Size) -> Size {
+  var sweep = Sweep.new(faults), outermost: Size = 0
+  for index in reverse 0..@watches.size {
+    Watch { height, faults_left, .. } = @watches[index]
+    if not sweep.is_on_duty(faults, height) { continue }
+    if faults_left == 0 or height == overdue_for { outermost = height }
+    if faults_left > 0 { @watches[index].faults_left = faults_left - 1 }
+  }
+
+  outermost
 }
 
 // Tells which watchdogs are on duty, if it's asked from the innermost out. It looks at each fault

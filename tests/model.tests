@@ -9,7 +9,7 @@ import ../faults {
 
 data Entered { serial: Size, frame: Frame }
 
-data ModelWatchdog { watchdog: Watchdog, deadline: Duration }
+data ModelWatchdog { watchdog: Watchdog, deadline: Duration, count: Int = 0 }
 
 type Candidate = frame(Entered) | outside(Role)
 type Doing = searching | waiting(Request) | in_handler | in_cleanup | reporting | acting
@@ -234,8 +234,15 @@ fn Model.run_unless_late(edit self, id: ThreadId, now: Duration) -> Step? {
 }
 
 fn ModelThread.reach_frames(edit self) {
+  var outermost: Entered? = none
+  for entered in @watchdogs_in(@top().to_ask) {
+    @watchdogs[entered].count += 1
+    is_spent = @watchdogs[entered].count > @watchdogs[entered].watchdog.allowance
+    if is_spent or @top().overdue_for == entered { outermost = entered }
+  }
+
+  watchdog = outermost else return
   edit top = @top()
-  watchdog = top.overdue_for else return
   top.record.sent_to = watchdog.frame
   while top.to_ask[0] != :frame(watchdog) { _ = top.to_ask.remove(0) }
 }

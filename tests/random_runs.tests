@@ -287,6 +287,11 @@ fn Run.step(edit self, who: Int) {
       @reached.add(outcome.name)
       if record.during is not none { @reached.add("nested and {outcome.name}") }
       for entry in record.entries { @reached.add("{entry.reply}") }
+      if is_late { @reached.add("overdue and {outcome.name} at once") }
+      if record.sent_to is not none {
+        nested = if record.during is none { "" } else { "nested " }
+        @reached.add("{nested}{record.fault.cause} sent to a watchdog and {outcome.name}")
+      }
     }
     :call_cleanup(frame) => expect seen.cleanups_owed.pop() == frame
     :cleanup_superseded => @reached.add("a cleanup superseded")
@@ -368,5 +373,17 @@ test "the runs reach the hard cases" {
     "landed at nesting 2",
   ] {
     expect reached.has(wanted)
+  }
+}
+
+test "the runs with watchdogs reach their hard cases" {
+  set_time_limit(120s)
+  var reached = Set<Text>()
+  for seed in 0..60 { reached.add_all(run(u64(seed), 1200, 0.3)) }
+  expect reached.has("overdue and too_deep at once")
+  for fault in ["overdue", "nested overdue", "bad_access", "nested bad_access"] {
+    for outcome in ["resumed", "accepted", "superseded", "unhandled", "process_ended"] {
+      expect reached.has("{fault} sent to a watchdog and {outcome}")
+    }
   }
 }
