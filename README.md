@@ -49,7 +49,7 @@ cleaning up frame 2
 going on in frame 1
 ```
 
-demo/main.stet is a screen reader whose voices go wrong in four ways. Build and run it with
+demo/main.stet is a screen reader whose voices go wrong in six ways. Build and run it with
 `stet build demo/main.stet -o tmp/demo && tmp/demo`.
 
 | Call | What it's for |

@@ -12,6 +12,21 @@ A voice crashes, and so does its cleanup.
   The voice gives back the sound device.
   The reader switches to its built-in voice.
 
+A voice hangs.
+  The scheduler interrupts it after 100ms.
+  fault 4, overdue at 0x1 (sent to watchdog 1): frame 1 accepted; accepted
+  The synthesizer frees its buffers.
+  The voice gives back the sound device.
+  The reader switches to its built-in voice.
+
+A voice's handler keeps resuming, and mends nothing.
+  fault 5, bad_access at 0xdead: frame 2 resumed; resumed
+  fault 6, bad_access at 0xdead: frame 2 resumed; resumed
+  fault 7, bad_access at 0xdead (sent to watchdog 1): frame 1 accepted; accepted
+  The synthesizer frees its buffers.
+  The voice gives back the sound device.
+  The reader switches to its built-in voice.
+
 A voice crashes on a thread of its own, under a debugger that has hung.
   fault 1, bad_access at 0xdead: debugger timed out; frame 2 passed; process_handler accepted; accepted
   The synthesizer frees its buffers.
