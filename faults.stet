@@ -594,19 +594,13 @@ pub fn Kernel.step(edit self, thread: ThreadId, now: Duration) -> Step fails Ref
   claim never panics except [next_fault_number]
   claim terminates
 
-  process = @threads.get(thread.id)?.process else fail :no_such_thread
-  if @is_thread_alive(thread) { @threads.at(thread.id).raise_if_overdue(now) }
-  loop {
-    decreases @threads.at(thread.id).moves_left()
-
-    // The moves so far keep every rule of a step, with nothing to tell the caller yet.
-    invariant identical(self, old self) or @has_moved(old self, thread, now, none)
-
-    spec middle = self
-    move = @advance(thread, process, now)
-    proof moves_join(old self, middle, self, thread, now, move)
-    if move is some(step) { return step }
+  found = @threads.get(thread.id) else fail :no_such_thread
+  process = found.process
+  if not found.watchdogs.is_empty() and @is_thread_alive(thread) {
+    @threads.at(thread.id).raise_if_overdue(now)
   }
+
+  @dispatch(thread, process, now)
 }
 
 // Returns the record of a fault. Call it when `step` says `:decided`, and before the thread's next
@@ -627,6 +621,26 @@ pub fn Kernel.record(self, thread: ThreadId) -> Record fails Refusal {
 
   found = @threads.get(thread.id) else fail :no_such_thread
   found.record()
+}
+
+// Makes moves until the caller has a part in one. It doesn't look at watchdogs' deadlines.
+fn Kernel.dispatch(edit self, thread: ThreadId, process: ProcessId, now: Duration) -> Step {
+  require @threads.has(thread.id)
+  proved require process == @state(thread).process
+
+  claim @has_moved(old self, thread, now, result)
+
+  loop {
+    decreases @threads.at(thread.id).moves_left()
+
+    // The moves so far keep every rule of a step, with nothing to tell the caller yet.
+    invariant identical(self, old self) or @has_moved(old self, thread, now, none)
+
+    spec middle = self
+    move = @advance(thread, process, now)
+    proof moves_join(old self, middle, self, thread, now, move)
+    if move is some(step) { return step }
+  }
 }
 
 // Makes one move, and returns none if the caller has no part in it.

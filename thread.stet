@@ -443,7 +443,7 @@ fn Thread.ask_next_frame(edit self) -> Step? {
   proved require @life is :alive and @phase() is some(:searching)
 
   // Moving the chain past the frames inside a watchdog leaves them as if they had passed.
-  if @top().last == 0 {
+  if @top().last == 0 and not @watchdogs.is_empty() {
     watchdog = @watchdogs.count_fault(@reserved[..@nesting], @top().overdue_for)
     @top().sent_to = watchdog
     if watchdog > 0 { @stack.rewind_chain(watchdog) }
@@ -460,7 +460,7 @@ fn Thread.ask_next_frame(edit self) -> Step? {
   top.last_reply = :interrupted
   top.phase = :in_handler
   @history = proof_only(@history.asked_frame(top.number, frame, height))
-  :call_handler(frame, @top().fault)
+  :call_handler(frame, top.fault)
 }
 
 fn Thread.report(edit self, outcome: Outcome) -> Step {

@@ -11,6 +11,8 @@ pub data Watch { height: Size, limit: Timeout, deadline: Duration, faults_left: 
 // The outermost is first. A method that takes `faults` is given those that are being dispatched.
 pub type Watchdogs { pub readonly watches: List<Watch> = [] }
 
+pub fn Watchdogs.is_empty(self) -> Bool { @watches.is_empty() }
+
 fn Watchdogs.add(edit self, height: Size, watchdog: Watchdog, now: Duration) {
   Watchdog { limit, allowance } = watchdog
   @watches.push(Watch { height, limit, deadline: now + limit, faults_left: allowance })
@@ -24,6 +26,7 @@ fn Watchdogs.drop_above(edit self, height: Size) {
 
 // Gives the watchdog at this height its whole limit again, if there is one.
 fn Watchdogs.renew(edit self, height: Size, now: Duration) {
+  if @is_empty() { return }
   index = @watches.partition_point(watch => watch.height < height)
   if index < @watches.size and @watches[index].height == height {
     @watches[index].deadline = now + @watches[index].limit
