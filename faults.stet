@@ -16,7 +16,10 @@ import ./rules/search {
   Chain, Move, Next, Seat, bears_out, is_in_order, next_after, place_after, place_of,
 }
 import ./stack { Slot }
-import ./thread { Dispatch, Phase, Thread, Wait, is_one_more, is_orderly, next_fault_number }
+import ./thread {
+  Dispatch, Phase, Thread, Wait, Watch, are_kept_up_to, is_earliest, is_one_more, is_orderly,
+  next_fault_number,
+}
 
 pub type Allowance = protocol.Allowance
 pub type Answer = protocol.Answer
@@ -97,6 +100,11 @@ pub type Kernel {
   // No other call starts or ends a handler or a cleanup.
   claim every pub method except [remove_thread, answer, finish_cleanup, step] {
     every thread: ThreadId { @running(thread) == (old self).running(thread) }
+  }
+
+  // No other call changes a watchdog.
+  claim every pub method except [remove_thread, enter_watchdog, leave, step] {
+    every thread: ThreadId { @watches(thread) == (old self).watches(thread) }
   }
 
   // No other call changes who handles a live process's faults.
@@ -291,6 +299,18 @@ pub fn Kernel.enter_watchdog(
       and @state(thread).own_frames() == (old self).state(thread).own_frames() + 1
   }
 
+  claim if succeeds {
+    @watches(thread)
+      == (old self).watches(thread) + [
+        Watch {
+          height: @state(thread).stack.height(),
+          limit: watchdog.limit,
+          deadline: now + watchdog.limit,
+          faults_left: watchdog.allowance,
+        },
+      ]
+  }
+
   claim @keeps_other_threads(old self, thread)
 
   @check_alive(thread)
@@ -304,6 +324,13 @@ pub fn Kernel.enter_watchdog(
 // and call `step`. It's none if there are none, or the thread is stopped or has ended.
 pub fn Kernel.next_deadline(self, thread: ThreadId) -> Duration? fails Refusal {
   claim succeeds == @threads.has(thread.id)
+  claim if succeeds {
+    is_earliest(
+      @watches(thread),
+      result,
+      watch => @is_running(thread) and @state(thread).is_in_line(watch.height),
+    )
+  }
 
   claim never allocates
   claim never frees
@@ -328,6 +355,10 @@ pub fn Kernel.leave(edit self, thread: ThreadId) -> Frame fails Refusal {
     @slots(thread) == before
   }
 
+  // A watchdog goes with its frame, and the others stay as they were.
+  claim @watches(thread).is_prefix_of((old self).watches(thread))
+  claim are_kept_up_to((old self).watches(thread), @watches(thread), @slots(thread).size)
+
   claim @keeps_other_threads(old self, thread)
 
   claim never allocates
@@ -349,7 +380,7 @@ pub fn Kernel.raise(edit self, thread: ThreadId, fault: Fault) fails Refusal {
   }
 
   claim if succeeds {
-    @history(thread) == was.history.raised(fault, was.newest(), was.nesting)
+    @history(thread) == was.history.raised(fault, was.newest(), was.nesting, 0)
       and @state(thread).newest() is some(number)
       and number == @history(thread).accounts.size
   }
@@ -478,6 +509,8 @@ pub fn Kernel.step(edit self, thread: ThreadId, now: Duration) -> Step fails Ref
   spec before = (old self).slots(thread)
   spec was = (old self).state(thread)
   spec was_alive = (old self).is_thread_alive(thread)
+  spec late = (old self).late_height(thread, now)
+  spec history = (old self).history_at(thread, now)
 
   claim fails == not (old self).threads.has(thread.id)
 
@@ -502,10 +535,10 @@ pub fn Kernel.step(edit self, thread: ThreadId, now: Duration) -> Step fails Ref
   }
 
   // Only `answer` and `reply` put an answer in a fault's history.
-  claim @history(thread).has_no_new_answer((old self).history(thread))
+  claim @history(thread).has_no_new_answer(history)
 
   // Each fault is reported once, by `:decided`, and none is still open when its thread is done.
-  claim if succeeds { @state(thread).has_reported(was, result) }
+  claim if succeeds { @state(thread).has_reported(history, result) }
   claim if succeeds {
     (result is :decided(_)) == (@state(thread).phase() is some(:reported(_)))
   }
@@ -518,9 +551,11 @@ pub fn Kernel.step(edit self, thread: ThreadId, now: Duration) -> Step fails Ref
   claim if succeeds { is_orderly(before, @slots(thread), result) }
 
   // A search asks the next in the chain who can answer, and notes each that it passes over.
-  // No other step changes an entry.
+  // A late watchdog starts one. No other step changes an entry.
   claim if succeeds {
-    if (old self).next_move(thread, now) is some(move) {
+    if late > 0 {
+      @has_raised_overdue(old self, thread, now, result)
+    } else if (old self).next_move(thread, now) is some(move) {
       @state(thread).has_made(move, was, result)
     } else {
       @history(thread).has_same_entries(was.history)
@@ -530,14 +565,42 @@ pub fn Kernel.step(edit self, thread: ThreadId, now: Duration) -> Step fails Ref
 
   claim if succeeds and result is :send(request) { @state(thread).awaited(thread) == some(request) }
 
-  // The frames in line are asked from the innermost out, and all before the process handler.
+  // The frames in line are asked from the innermost out, and all before the process handler. Only
+  // those inside the watchdog that the fault is sent to are skipped.
+  spec sent_to = if late > 0 { was.destination(late) } else { was.skip_height() }
+
   claim if succeeds {
     match result {
-      :call_handler(frame, _) => @state(thread).has_asked_next(was, frame)
+      :call_handler(frame, _) => @state(thread).has_asked_next(was, frame, sent_to)
       :send(request) => request.role is :debugger or was.has_no_frame_in_line()
       :decided(:unhandled) => not was_alive or was.has_no_frame_in_line()
       else => true
     }
+  }
+
+  // Watchdogs are dropped, renewed and counted against just when they should be.
+  claim if succeeds { @state(thread).has_kept_watch(was, now, result) }
+
+  // A voice isn't left running at or past the deadline of a watchdog on duty.
+  claim if succeeds and result is :run {
+    every watch in @watches(thread) {
+      now < watch.deadline or not @state(thread).is_in_line(watch.height)
+    }
+  }
+
+  // Nor is its handler offered a watchdog's overdue fault, or one beyond its allowance. That's so
+  // for the first frame that's asked, and the search only goes outward from there.
+  claim if succeeds and result is :call_handler(_, _) {
+    asked = @state(thread).last_asked()
+    overdue_for = @state(thread).overdue_height()
+    (overdue_for == 0 or asked <= overdue_for)
+      and if was.is_before_frames() {
+        every watch in was.watches() {
+          asked <= watch.height or watch.faults_left > 0 or not was.is_in_line(watch.height)
+        }
+      } else {
+        asked < was.last_asked()
+      }
   }
 
   // A thread that ends has no frames left. It ends in no other way, except with its process.
@@ -598,6 +661,14 @@ pub fn Kernel.step(edit self, thread: ThreadId, now: Duration) -> Step fails Ref
   process = found.process
   if not found.watchdogs.is_empty() and @is_thread_alive(thread) {
     @threads.at(thread.id).raise_if_overdue(now)
+  }
+
+  prove @history(thread) == history
+  prove @state(thread).has_raised_if_late(was, late)
+  prove if late == 0 { @next_move(thread, now) == (old self).next_move(thread, now) }
+  prove if late > 0 and was.nesting < @max_nesting { @state(thread).skip_height() == sent_to }
+  prove if late > 0 {
+    @next_move(thread, now) == (old self).overdue_move(thread, now)
   }
 
   @dispatch(thread, process, now)

@@ -2,7 +2,7 @@
 
 must only panic explicitly
 
-part watchdogs, rules/accounts, rules/line, rules/notes, rules/running
+part watchdogs, rules/accounts, rules/duty, rules/line, rules/notes, rules/running
 
 import ./faults { ProcessId, ThreadId }
 import ./protocol {
@@ -120,6 +120,15 @@ pub type Thread {
     every level in 0..@nesting { is_fault_linked(@stack.slots, @reserved, level) }
   }
 
+  claim every watch in @watches() {
+    0 < watch.height <= @stack.slots.size and @stack.slots[watch.height - 1].frame.has_handler
+  }
+
+  // A late watchdog stays on duty until its fault reaches the frames.
+  claim if @life is :alive and @is_searching() and @top().last == 0 and @top().overdue_for > 0 {
+    @is_in_line(@top().overdue_for) and not @watches().is_empty()
+  }
+
   // Each fault has an account, and what's kept here for its dispatch agrees with that.
   claim @history.accounts.size == @fault_count
   claim are_faults_accounted_for(@reserved, @nesting, @history)
@@ -202,6 +211,11 @@ pub fn Thread.raise(edit self, fault: Fault) fails Refusal {
 pub fn Thread.raise_if_overdue(edit self, now: Duration) {
   proved require @life is :alive
 
+  claim @has_raised_if_late(
+    old self,
+    if (old self).is_running() { (old self).late_height(now) } else { 0 },
+  )
+
   if not @is_running() { return }
   height = @watchdogs.outermost_late(@reserved[..@nesting], now)
   if height == 0 { return }
@@ -211,11 +225,12 @@ pub fn Thread.raise_if_overdue(edit self, now: Duration) {
 fn Thread.start_dispatch(edit self, fault: Fault, overdue_for: Size) {
   require @nesting < @reserved.size
   proved require @life is :alive and @is_running()
+  proved require overdue_for == 0 or (@is_in_line(overdue_for) and not @watches().is_empty())
 
   is_too_deep = @nesting == @reserved.size - 1
   during: Size? = if @nesting == 0 { none } else { @top().number }
   @fault_count = next_fault_number(@fault_count)
-  @history = proof_only(@history.raised(fault, during, @nesting))
+  @history = proof_only(@history.raised(fault, during, @nesting, overdue_for))
   @reserved[@nesting] = Dispatch {
     number: @fault_count,
     during,
@@ -358,6 +373,7 @@ pub fn Thread.step(edit self, now: Duration) -> Step? {
   claim @reports_rightly(old self, result)
   claim @has_told_what_runs(old self, result)
   claim if (old self).is_unwinding() { @has_superseded_rightly(old self, result) }
+  claim @has_kept_watch(old self, now, result)
 
   if @nesting == 0 {
     return if @life is :unwound { :thread_ended } else { :run }
@@ -444,7 +460,9 @@ fn Thread.ask_next_frame(edit self) -> Step? {
 
   // Moving the chain past the frames inside a watchdog leaves them as if they had passed.
   if @top().last == 0 and not @watchdogs.is_empty() {
-    watchdog = @watchdogs.count_fault(@reserved[..@nesting], @top().overdue_for)
+    spent = @watchdogs.count_fault(@reserved[..@nesting])
+    late = @top().overdue_for
+    watchdog = if spent == 0 or late == 0 { max(spent, late) } else { min(spent, late) }
     @top().sent_to = watchdog
     if watchdog > 0 { @stack.rewind_chain(watchdog) }
   }
@@ -459,7 +477,7 @@ fn Thread.ask_next_frame(edit self) -> Step? {
   top.last = height
   top.last_reply = :interrupted
   top.phase = :in_handler
-  @history = proof_only(@history.asked_frame(top.number, frame, height))
+  @history = proof_only(@history.asked_frame(top.number, frame, height, height == top.sent_to))
   :call_handler(frame, top.fault)
 }
 
@@ -485,6 +503,7 @@ fn Thread.unwind(edit self, now: Duration) -> Step? {
   claim @reports_rightly(old self, result)
   claim @has_unwound(old self, result)
   claim @has_told_what_runs(old self, result) and @has_superseded_rightly(old self, result)
+  claim @has_kept_watch(old self, now, result)
 
   level = @nesting - 1
   outer_base = @base_at(level)
@@ -544,6 +563,8 @@ spec fn Dispatch.fits(self, height: Int, is_abandoned: Bool) -> Bool {
     and (@keep == 0 or (@keep == @last and @last_reply is :answered(:accept)))
     and (@keep == 0 or not @is_undecided())
     and (@phase is not :in_handler or @last > 0)
+    and (@sent_to == 0 or 0 < @last <= @sent_to <= @first)
+    and (@overdue_for == 0 or @last <= @overdue_for)
 }
 
 // Each move that the caller has no part in makes this smaller.

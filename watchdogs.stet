@@ -10,15 +10,23 @@ pub data Watch { height: Size, limit: Timeout, deadline: Duration, faults_left: 
 
 // The outermost is first. A method that takes `faults` is given those that are being dispatched.
 pub type Watchdogs { pub readonly watches: List<Watch> = [] }
+  claim every watch in @watches { watch.height > 0 }
+  claim every index, watch in @watches {
+    every outer in 0..index { @watches[outer].height < watch.height }
+  }
 
 pub fn Watchdogs.is_empty(self) -> Bool { @watches.is_empty() }
 
 fn Watchdogs.add(edit self, height: Size, watchdog: Watchdog, now: Duration) {
+  proved require height > 0 and every watch in @watches { watch.height < height }
+
   Watchdog { limit, allowance } = watchdog
   @watches.push(Watch { height, limit, deadline: now + limit, faults_left: allowance })
 }
 
 fn Watchdogs.drop_above(edit self, height: Size) {
+  claim @watches.is_prefix_of(old @watches) and are_kept_up_to(old @watches, @watches, height)
+
   while @watches.last() is some(watch) and watch.height > height {
     @watches.truncate(@watches.size - 1)
   }
@@ -26,6 +34,11 @@ fn Watchdogs.drop_above(edit self, height: Size) {
 
 // Gives the watchdog at this height its whole limit again, if there is one.
 fn Watchdogs.renew(edit self, height: Size, now: Duration) {
+  claim @watches.size == old @watches.size
+  claim every index, was in old @watches {
+    @watches[index] == was.renewed_if(was.height == height, now)
+  }
+
   if @is_empty() { return }
   index = @watches.partition_point(watch => watch.height < height)
   if index < @watches.size and @watches[index].height == height {
@@ -34,8 +47,15 @@ fn Watchdogs.renew(edit self, height: Size, now: Duration) {
 }
 
 fn Watchdogs.earliest_deadline(self, faults: [Dispatch]) -> Duration? {
+  proved require are_nested(faults)
+
+  claim is_earliest(@watches, result, watch => is_clear_of(faults, watch.height))
+
   var sweep = Sweep.new(faults), earliest: Duration? = none
-  for watch in reverse @watches {
+  for index, watch in reverse @watches {
+    invariant sweep.is_right(faults, @watches.get(index - 1)?.height else 0)
+    invariant is_earliest(@watches[index..], earliest, other => is_clear_of(faults, other.height))
+
     if sweep.is_on_duty(faults, watch.height) {
       earliest = min(watch.deadline, earliest else watch.deadline)
     }
@@ -46,26 +66,64 @@ fn Watchdogs.earliest_deadline(self, faults: [Dispatch]) -> Duration? {
 
 // Returns the height of the outermost watchdog on duty whose deadline has come, or 0.
 fn Watchdogs.outermost_late(self, faults: [Dispatch], now: Duration) -> Size {
+  proved require are_nested(faults)
+
+  claim is_outermost(
+    @watches,
+    result,
+    watch => is_clear_of(faults, watch.height) and now >= watch.deadline,
+  )
+
   var sweep = Sweep.new(faults), late: Size = 0
-  for watch in reverse @watches {
+  for index, watch in reverse @watches {
+    invariant sweep.is_right(faults, @watches.get(index - 1)?.height else 0)
+    invariant is_outermost(
+      @watches[index..],
+      late,
+      other => is_clear_of(faults, other.height) and now >= other.deadline,
+    )
+
     if sweep.is_on_duty(faults, watch.height) and now >= watch.deadline { late = watch.height }
   }
 
   late
 }
 
-// Counts a fault against each watchdog on duty. Returns the height of the outermost of them that's
-// now spent or is at `overdue_for`, or 0.
-fn Watchdogs.count_fault(edit self, faults: [Dispatch], overdue_for: Size) -> Size {
-  var sweep = Sweep.new(faults), outermost: Size = 0
-  for index in reverse 0..@watches.size {
-    Watch { height, faults_left, .. } = @watches[index]
-    if not sweep.is_on_duty(faults, height) { continue }
-    if faults_left == 0 or height == overdue_for { outermost = height }
-    if faults_left > 0 { @watches[index].faults_left = faults_left - 1 }
+// Counts a fault against each watchdog on duty, and returns the height of the outermost of them
+// that's now spent, or 0.
+fn Watchdogs.count_fault(edit self, faults: [Dispatch]) -> Size {
+  spec before = old @watches
+
+  proved require are_nested(faults)
+
+  claim is_outermost(
+    before,
+    result,
+    watch => is_clear_of(faults, watch.height) and watch.faults_left == 0,
+  )
+  claim @watches.size == before.size
+  claim every index, was in before {
+    @watches[index] == was.counted_if(is_clear_of(faults, was.height))
   }
 
-  outermost
+  var sweep = Sweep.new(faults), spent: Size = 0
+  for index in reverse 0..@watches.size {
+    invariant sweep.is_right(faults, before.get(index - 1)?.height else 0)
+    invariant is_outermost(
+      before[index..],
+      spent,
+      watch => is_clear_of(faults, watch.height) and watch.faults_left == 0,
+    )
+    invariant @watches.size == before.size and every at, was in before {
+      @watches[at] == was.counted_if(at >= index and is_clear_of(faults, was.height))
+    }
+
+    Watch { height, faults_left, .. } = @watches[index]
+    if not sweep.is_on_duty(faults, height) { continue }
+    if faults_left == 0 { spent = height } else { @watches[index].faults_left = faults_left - 1 }
+  }
+
+  spent
 }
 
 // Tells which watchdogs are on duty, if it's asked from the innermost out. It looks at each fault
@@ -77,8 +135,13 @@ fn Sweep.new(faults: [Dispatch]) -> Sweep { Sweep { level: faults.size, floor: S
 
 fn Sweep.is_on_duty(edit self, faults: [Dispatch], height: Size) -> Bool {
   require @level <= faults.size
+  proved require are_nested(faults) and @is_right(faults, height)
+
+  claim result == is_clear_of(faults, height) and @is_right(faults, height)
 
   while @level > 0 and faults[@level - 1].base >= height {
+    invariant @is_right(faults, height)
+
     @level -= 1
     @floor = min(@floor, faults[@level].height_in_line())
   }

@@ -21,6 +21,7 @@ spec fn Kernel.has_moved(
     and @passes_onward(before, thread, now, step)
     and @runs_rightly(before, thread, step)
     and @tells_rightly(before, thread, step)
+    and @state(thread).has_kept_watch(before.state(thread), now, step)
     and (step is not none or @state(thread).moves_left() < before.state(thread).moves_left())
 }
 
@@ -138,7 +139,8 @@ spec fn Kernel.has_same_chain(self, before: Kernel, thread: ThreadId) -> Bool {
     and before.is_thread_alive(thread)
     and @state(thread).newest() is some(number)
     and before.state(thread).newest() == some(number)
-    and @chain(thread, number) == before.chain(thread, number)
+    and @chain(thread, number, @state(thread).skip_height())
+      == before.chain(thread, number, before.state(thread).skip_height())
 }
 
 spec fn Kernel.searches_rightly(
@@ -194,7 +196,8 @@ spec fn Kernel.keeps_line(self, before: Kernel, thread: ThreadId, step: Step?) -
     } else {
       not was_alive or (was.is_unwinding() and state.is_unwinding())
     }
-    some(:call_handler(frame, _)) => was_searching and state.has_asked_next(was, frame)
+    some(:call_handler(frame, _)) =>
+      was_searching and state.has_asked_next(was, frame, was.skip_height())
     some(:send(request)) => was_searching
       and state.awaited(thread) == some(request)
       and (request.role is :debugger or was.has_no_frame_in_line())

@@ -58,11 +58,11 @@ pub spec fn Thread.has_made(self, move: Move, before: Thread, step: Step) -> Boo
 }
 
 // Whether a step has reported the newest fault for the first time if it says so, and else none.
-pub spec fn Thread.has_reported(self, before: Thread, step: Step?) -> Bool {
-  some(:decided(outcome)) = step else return @history.has_reported_only(before.history, 0)
+pub spec fn Thread.has_reported(self, before: History, step: Step?) -> Bool {
+  some(:decided(outcome)) = step else return @history.has_reported_only(before, 0)
   number = @newest() else return false
-  @history.has_reported_only(before.history, number)
-    and before.history.of(number).outcome is none
+  @history.has_reported_only(before, number)
+    and before.of(number).outcome is none
     and @history.of(number).outcome == some(outcome)
 }
 
@@ -71,7 +71,7 @@ pub spec fn Thread.reports_rightly(self, before: Thread, step: Step?) -> Bool {
   opaque
 
   @history.has_no_new_answer(before.history)
-    and @has_reported(before, step)
+    and @has_reported(before.history, step)
     and (step is none or (step is some(:decided(_))) == (@phase() is some(:reported(_))))
     and if before.phase() is some(:decided(outcome)) {
       step == some(Step.decided(outcome))
@@ -91,6 +91,7 @@ spec fn Dispatch.reported_outcome(self) -> Outcome? {
 spec fn Dispatch.agrees_with(self, account: Account, level: Int) -> Bool {
   account.fault == @fault
     and account.during == @during
+    and account.overdue_for == @overdue_for
     and account.outcome == @reported_outcome()
     and (account.outcome is not none or account.level == level)
     and match @phase {

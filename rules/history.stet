@@ -11,7 +11,9 @@ import ../stack { Frame, Slot }
 pub spec data Account {
   fault: Fault,
   during: Size?,
-  level: Int,  // How many faults its thread was already dispatching.
+  level: Int,             // How many faults its thread was already dispatching.
+  overdue_for: Size = 0,  // The height of the watchdog whose overdue fault it is.
+  sent_to: Frame? = none,
   entries: List<Entry> = [],
   heights: List<Size> = [],  // Those of the frames in `entries`.
   outcome: Outcome? = none,  // None until a step has reported it.
@@ -22,8 +24,10 @@ pub spec fn Account.asked(self, party: Party) -> Account {
   Account { ..self, entries: @entries + [Entry { party, reply: :interrupted }] }
 }
 
-pub spec fn Account.asked_frame(self, frame: Frame, height: Size) -> Account {
-  Account { ..@asked(:frame(frame)), heights: @heights + [height] }
+// `is_sent` says that the frame is a watchdog that the fault has been sent to.
+pub spec fn Account.asked_frame(self, frame: Frame, height: Size, is_sent: Bool) -> Account {
+  sent_to: Frame? = if is_sent { frame } else { @sent_to }
+  Account { ..@asked(:frame(frame)), heights: @heights + [height], sent_to }
 }
 
 pub spec fn Account.heard(self, reply: Reply) -> Account {
@@ -54,6 +58,7 @@ pub spec fn Account.is_last_on(self, slots: [Slot]) -> Bool {
 pub spec fn Account.is_told_by(self, record: Record) -> Bool {
   record.fault == @fault
     and record.during == @during
+    and record.sent_to == @sent_to
     and record.entries == @entries
     and some(record.outcome) == @outcome
 }
@@ -75,8 +80,14 @@ pub spec fn History.updated(self, number: Int, account: Account) -> History {
   History { accounts: @accounts.with_item_at(number - 1, account) }
 }
 
-pub spec fn History.raised(self, fault: Fault, during: Size?, level: Int) -> History {
-  History { accounts: @accounts + [Account { fault, during, level }] }
+pub spec fn History.raised(
+  self,
+  fault: Fault,
+  during: Size?,
+  level: Int,
+  overdue_for: Size,
+) -> History {
+  History { accounts: @accounts + [Account { fault, during, level, overdue_for }] }
 }
 
 pub spec fn History.asked(self, number: Int, party: Party) -> History {
@@ -85,10 +96,16 @@ pub spec fn History.asked(self, number: Int, party: Party) -> History {
   @updated(number, @of(number).asked(party))
 }
 
-pub spec fn History.asked_frame(self, number: Int, frame: Frame, height: Size) -> History {
+pub spec fn History.asked_frame(
+  self,
+  number: Int,
+  frame: Frame,
+  height: Size,
+  is_sent: Bool,
+) -> History {
   require @has(number)
 
-  @updated(number, @of(number).asked_frame(frame, height))
+  @updated(number, @of(number).asked_frame(frame, height, is_sent))
 }
 
 pub spec fn History.heard(self, number: Int, reply: Reply) -> History {

@@ -69,12 +69,15 @@ pub spec fn Thread.last_asked(self) -> Int {
   if @nesting == 0 { 0 } else { @top().last }
 }
 
-// Whether the frame that has just been asked is this one, and was the innermost in line.
-pub spec fn Thread.has_asked_next(self, before: Thread, frame: Frame) -> Bool {
+// Whether the frame that has just been asked is this one, and was in line. It has to be the
+// watchdog at `sent_to`, or if that's 0, the innermost in line.
+pub spec fn Thread.has_asked_next(self, before: Thread, frame: Frame, sent_to: Int) -> Bool {
   before.is_in_line(@last_asked())
     and frame == before.stack.slots[@last_asked() - 1].frame
-    and every height in @last_asked() + 1..=before.stack.slots.size {
-      not before.is_in_line(height)
+    and if sent_to > 0 {
+      @last_asked() == sent_to
+    } else {
+      every height in @last_asked() + 1..=before.stack.slots.size { not before.is_in_line(height) }
     }
 }
 
@@ -101,6 +104,7 @@ pub spec fn Thread.own_frames(self) -> Int {
 pub spec fn Thread.has_same_line(self, before: Thread) -> Bool {
   (@is_searching() or @phase() is some(:decided(:unhandled)))
     and identical(@stack, before.stack)
+    and @watches() == before.watches()
     and @nesting == before.nesting
     and every level in 0..@nesting - 1 { @reserved[level] == before.reserved[level] }
     and @top() == Dispatch { ..before.top(), phase: @top().phase, turns: @top().turns }

@@ -48,8 +48,12 @@ spec fn Dispatch.is_turn_at(self, role: Role, account: Account, index: Int) -> B
 spec fn Dispatch.has_true_frames(self, account: Account, slots: [Slot]) -> Bool {
   opaque
 
-  if @last == 0 { return account.heights.is_empty() }
-  is_path(slots, account.heights, @first, @last)
+  if @last == 0 {
+    return account.heights.is_empty() and account.sent_to is none
+  }
+
+  is_path(slots, account.heights, @first_asked(), @last)
+    and account.sent_to == slots.get(@sent_to - 1)?.frame
     and @frames_start() + account.heights.size <= account.entries.size
     and every index, height in account.heights {
       account.entries[@frames_start() + index] == Entry {

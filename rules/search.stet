@@ -78,13 +78,15 @@ pub spec fn next_after(answer: Answer, onward: Place) -> Next {
 
 pub spec data Seat { handler: OutsideHandler, is_alive: Bool }
 
-// Everyone who could be asked next about one fault. `frame` is the innermost in line, at `height`.
+// Everyone who could be asked next about one fault. `frame` is at `height`. It's the watchdog that
+// the fault is sent to if `is_sent`, and else the innermost in line.
 pub spec data Chain {
   thread: ThreadId,
   number: Size,
   debugger: Seat?,
   frame: Frame?,
   height: Size,
+  is_sent: Bool,
   process_handler: Seat?,
   system_handler: Seat?,
 }
@@ -110,7 +112,8 @@ spec fn Chain.from_debugger(self, account: Account, now: Duration) -> Move {
 
 spec fn Chain.from_frames(self, account: Account, now: Duration) -> Move {
   frame = @frame else return @from_process_handler(account, now)
-  Move { step: :call_handler(frame, account.fault), account: account.asked_frame(frame, @height) }
+  asked = account.asked_frame(frame, @height, @is_sent)
+  Move { step: :call_handler(frame, account.fault), account: asked }
 }
 
 spec fn Chain.from_process_handler(self, account: Account, now: Duration) -> Move {
