@@ -747,6 +747,7 @@ fn Kernel.offer(
 
   is_server_alive = handler is some(found) and @is_thread_alive(found.server)
   step = @threads.at(thread.id).offer(thread, role, handler, is_server_alive, now)
+  proof same_line_same_skip((old self).state(thread), @state(thread))
   prove @has_same_chain(old self, thread)
   prove @searches_rightly(old self, thread, now, step) by { cases role }
   prove @keeps_line(old self, thread, step)
@@ -760,7 +761,11 @@ fn Kernel.check_wait(edit self, thread: ThreadId, wait: Wait, now: Duration) -> 
   claim @has_moved(old self, thread, now, result)
 
   is_server_alive = @is_thread_alive(wait.server)
-  @threads.at(thread.id).check_wait(wait, is_server_alive, now)
+  step = @threads.at(thread.id).check_wait(wait, is_server_alive, now)
+  proof same_line_same_skip((old self).state(thread), @state(thread))
+  prove @searches_rightly(old self, thread, now, step) by { cases wait.role }
+  prove @keeps_line(old self, thread, step)
+  step
 }
 
 // Makes a move that involves no outside handler.
@@ -773,6 +778,7 @@ fn Kernel.move_within(edit self, thread: ThreadId, process: ProcessId, now: Dura
   claim @has_moved(old self, thread, now, result)
 
   step = @threads.at(thread.id).step(now)
+  proof same_line_same_skip((old self).state(thread), @state(thread))
   prove if step is none and (old self).state(thread).is_searching() {
     @has_same_chain(old self, thread)
   }

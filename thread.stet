@@ -458,6 +458,8 @@ fn Thread.ask_next_frame(edit self) -> Step? {
   require @nesting > 0
   proved require @life is :alive and @phase() is some(:searching)
 
+  claim @has_asked_frame(old self, result)
+
   // Moving the chain past the frames inside a watchdog leaves them as if they had passed.
   if @top().last == 0 and not @watchdogs.is_empty() {
     spent = @watchdogs.count_fault(@reserved[..@nesting])
@@ -467,6 +469,7 @@ fn Thread.ask_next_frame(edit self) -> Step? {
     if watchdog > 0 { @stack.rewind_chain(watchdog) }
   }
 
+  prove if (old self).skip_height() > 0 { @stack.next_handler == (old self).skip_height() }
   height = @stack.next_handler
   frame = @stack.take_handler() else {
     @top().phase = :offering(:process_handler)

@@ -208,11 +208,19 @@ spec fn Kernel.keeps_line(self, before: Kernel, thread: ThreadId, step: Step?) -
   }
 }
 
+proof fn same_line_same_skip(a: Thread, b: Thread) {
+  claim if a.is_searching() and b.is_searching() and b.has_same_line(a) {
+    b.skip_height() == a.skip_height()
+  }
+}
+
 proof fn lines_join(a: Kernel, b: Kernel, c: Kernel, thread: ThreadId, step: Step?) {
   require are_in_a_row(a, b, c, thread)
   require b.keeps_line(a, thread, none), c.keeps_line(b, thread, step)
 
   claim c.keeps_line(a, thread, step)
+
+  same_line_same_skip(a.state(thread), b.state(thread))
 }
 
 spec fn Kernel.passes_onward(

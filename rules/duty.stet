@@ -77,6 +77,17 @@ pub spec fn Thread.has_raised_if_late(self, before: Thread, late: Int) -> Bool {
     and every height in 1..=@stack.slots.size { @is_in_line(height) == before.is_in_line(height) }
 }
 
+// Whether a move has asked the watchdog that the search skips to, or else the next frame, if any.
+spec fn Thread.has_asked_frame(self, before: Thread, step: Step?) -> Bool {
+  number = before.newest() else return false
+  skip = before.skip_height()
+  height = if skip > 0 { skip } else { before.stack.next_handler }
+  slot = before.stack.slots.get(height - 1) else return step is none
+  before.history.has(number)
+    and @last_asked() == height
+    and @history == before.history.asked_frame(number, slot.frame, height, skip > 0)
+}
+
 // Whether `after` has just the watchdogs of `before` that are no higher than `height`.
 pub spec fn are_kept_up_to(before: [Watch], after: [Watch], height: Int) -> Bool {
   after.size <= before.size
