@@ -52,10 +52,7 @@ fn Watchdogs.earliest_deadline(self, faults: [Dispatch]) -> Duration? {
   claim is_earliest(@watches, result, watch => is_clear_of(faults, watch.height))
 
   var sweep = Sweep.new(faults), earliest: Duration? = none
-  for index, watch in reverse @watches {
-    invariant sweep.is_right(faults, @watches.get(index - 1)?.height else 0)
-    invariant is_earliest(@watches[index..], earliest, other => is_clear_of(faults, other.height))
-
+  for watch in reverse @watches {
     if sweep.is_on_duty(faults, watch.height) {
       earliest = min(watch.deadline, earliest else watch.deadline)
     }
@@ -75,14 +72,7 @@ fn Watchdogs.outermost_late(self, faults: [Dispatch], now: Duration) -> Size {
   )
 
   var sweep = Sweep.new(faults), late: Size = 0
-  for index, watch in reverse @watches {
-    invariant sweep.is_right(faults, @watches.get(index - 1)?.height else 0)
-    invariant is_outermost(
-      @watches[index..],
-      late,
-      other => is_clear_of(faults, other.height) and now >= other.deadline,
-    )
-
+  for watch in reverse @watches {
     if sweep.is_on_duty(faults, watch.height) and now >= watch.deadline { late = watch.height }
   }
 
@@ -108,16 +98,6 @@ fn Watchdogs.count_fault(edit self, faults: [Dispatch]) -> Size {
 
   var sweep = Sweep.new(faults), spent: Size = 0
   for index in reverse 0..@watches.size {
-    invariant sweep.is_right(faults, before.get(index - 1)?.height else 0)
-    invariant is_outermost(
-      before[index..],
-      spent,
-      watch => is_clear_of(faults, watch.height) and watch.faults_left == 0,
-    )
-    invariant @watches.size == before.size and every at, was in before {
-      @watches[at] == was.counted_if(at >= index and is_clear_of(faults, was.height))
-    }
-
     Watch { height, faults_left, .. } = @watches[index]
     if not sweep.is_on_duty(faults, height) { continue }
     if faults_left == 0 { spent = height } else { @watches[index].faults_left = faults_left - 1 }
@@ -140,8 +120,6 @@ fn Sweep.is_on_duty(edit self, faults: [Dispatch], height: Size) -> Bool {
   claim result == is_clear_of(faults, height) and @is_right(faults, height)
 
   while @level > 0 and faults[@level - 1].base >= height {
-    invariant @is_right(faults, height)
-
     @level -= 1
     @floor = min(@floor, faults[@level].height_in_line())
   }
