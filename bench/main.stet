@@ -1,7 +1,7 @@
 // Times the dispatcher on small faults, on a very deep stack, and with many threads waiting at
 // once.
 
-import faults { Fault, Frame, Kernel, OutsideHandler, ThreadId }
+import faults { Fault, Frame, Kernel, OutsideHandler, ThreadId, Watchdog }
 
 const crash = Fault { cause: :bad_access }
 const catcher = Frame { id: 0, has_handler: true }
@@ -12,6 +12,7 @@ fn main() {
   time("a fault caught 16 frames out", million, () => catch_faults(million, 16))
   time("a frame of a fault caught a million out", million, () => catch_faults(1, million))
   time("one of 100,000 threads whose debugger is silent", 100_000, () => time_out(100_000))
+  time("an overdue fault caught 1 frame out", million, () => catch_hangs(million))
 }
 
 fn time<E>(title: Str, count: Int, work: fn() fails E) fails E {
@@ -32,6 +33,17 @@ fn catch_faults(count: Int, depth: Int) {
 
     kernel.raise(thread, crash)
     if dispatch(edit kernel, thread, 0s) != depth { panic("each frame is cleaned up once") }
+  }
+}
+
+fn catch_hangs(count: Int) {
+  var kernel = Kernel.new()
+  thread = kernel.add_thread(kernel.add_process())
+  for _ in 0..count {
+    kernel.enter_watchdog(thread, catcher, Watchdog { limit: 1s, allowance: 2 }, 0s)
+    kernel.enter(thread, Frame { id: 1, has_handler: true, has_cleanup: true })
+    if dispatch(edit kernel, thread, 1s) != 1 { panic("the hung frame is cleaned up") }
+    _ = kernel.leave(thread)
   }
 }
 

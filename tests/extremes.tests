@@ -57,3 +57,55 @@ test "a new thread or process isn't mistaken for the one whose place it took" {
   expect rig.kernel.remove_thread(request.server) fails :no_such_thread
   expect rig.kernel.raise(request.server, crash) fails :no_such_thread
 }
+
+test "a watchdog gets its thread back from under a very deep stack" {
+  depth = 100_000
+  var rig = Rig([])
+  rig.watch(handler(0), 1s, 1)
+  for id in 1..=depth { rig.enter(both(u64(id))) }
+
+  // The scheduler looks in on each handler that passes, and the last one hangs.
+  var step = rig.raise()
+  for _ in 1..depth {
+    expect rig.deadline() == 1s and rig.step() == :run
+    step = rig.answer(:pass)
+  }
+
+  expect step == :call_handler(both(1), crash)
+  rig.now = 1s
+  expect rig.step() == :call_handler(handler(0), Fault { cause: :overdue })
+  expect rig.answer(:accept) == :decided(:accepted) and rig.step() == :decided(:superseded)
+  step = rig.step()
+  for id in reverse 1..depth + 1 {
+    expect step == :call_cleanup(both(u64(id))) and rig.deadline() == rig.now + 1s
+    rig.now += 1ms
+    step = rig.finish_cleanup()
+  }
+
+  expect step == :land(Landing { frame: handler(0), height: 1 })
+}
+
+test "of very many watchdogs that are late, the outermost is called, and the rest are unwound" {
+  count = 100_000
+  var rig = Rig([])
+  for id in 0..count { rig.watch(both(u64(id)), 1ms * (count - id), 9) }
+  expect rig.deadline() == 1ms
+  rig.now = 1h
+  expect rig.step() == :call_handler(both(0), Fault { cause: :overdue })
+  _ = rig.answer(:accept)
+  var step = rig.step()
+  for id in reverse 1..count {
+    expect step == :call_cleanup(both(u64(id)))
+    step = rig.finish_cleanup()
+  }
+
+  expect step == :land(Landing { frame: both(0), height: 1 })
+}
+
+test "a watchdog's longest limit doesn't wrap around into the past" {
+  longest = Duration.from_seconds(Int.max_value())
+  var rig = Rig([])
+  rig.now = 1h
+  rig.watch(handler(1), longest, Int.max_value())
+  expect rig.deadline() == longest and rig.step() == :run
+}
