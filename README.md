@@ -3,7 +3,8 @@
 A kernel's exception dispatcher, for simulated faults. It offers a thread's fault to the debugger,
 the thread's own frames from the innermost out, the process handler and the system handler. Once
 someone has accepted, it unwinds in a second pass. It copes with faults inside handlers and cleanups,
-and with outside handlers that die or never answer, and each fault yields a record.
+and with outside handlers that die or never answer, and each fault yields a record. A watchdog gets a
+thread back from code that hangs or keeps faulting.
 
 It runs none of your code and reads no clock. You say what a thread does, and `step` says what to do
 next, so any number of threads can be in the middle of a dispatch.
@@ -59,6 +60,8 @@ demo/main.stet is a screen reader whose voices go wrong in six ways. Build and r
 | `remove_process`, `remove_thread` | Kill and forget a process, or forget a thread that's finished. Call them for those that have ended, too |
 | `set_debugger`, `set_process_handler`, `set_system_handler` | Name the thread that serves an outside handler, and its timeout |
 | `enter`, `leave` | A thread, a handler or a cleanup calls a function, or returns from one. If `leave` returns a frame with a cleanup, run that |
+| `enter_watchdog` | The same as `enter`, for a frame with a handler, a time limit and an allowance of faults |
+| `next_deadline` | When to interrupt a running thread and step it, if it has a watchdog on duty |
 | `raise` | A thread, a handler or a cleanup faults |
 | `step` | Says what to do next. protocol.stet explains each `Step` |
 | `answer`, `finish_cleanup`, `reply` | A frame's handler, a cleanup or an outside handler is done |
@@ -76,6 +79,52 @@ innermost one that's running. Drop it, and don't call `answer` or `finish_cleanu
 Waking threads is your scheduler's job: after `:send` or `:wait`, step the thread again when the
 reply comes, when the server ends, or at the deadline. When a process ends, step each of its threads
 until it says `:process_ended`, to get the records of the faults that they were dispatching.
+
+## Watchdogs
+
+The reader enters its frame as a watchdog before each call of a voice:
+
+```stet
+kernel.enter_watchdog(speech, reader, Watchdog { limit: 100ms, allowance: 2 }, now)
+```
+
+It's *on duty* whenever a fault could reach its handler, until the thread leaves it or lands in it.
+While it is, two kinds of fault skip the voice's handlers and are sent straight to it, after the
+debugger has had its turn:
+- An `overdue` fault, which `step` raises in place of saying `:run` at or after the deadline.
+- Every fault beyond its allowance. Those that the debugger takes aren't counted.
+
+If its handler accepts, the voice is cleaned up, and each cleanup gets the whole time limit. Resuming
+an overdue fault gives the voice the whole limit again, but no more faults.
+
+Only a step notices a deadline. So whenever you let a thread run, even after `:resume`, `:land` or a
+call for a handler or a cleanup, set a timer for `next_deadline`, and step the thread when it's due.
+That time may have passed already. Ask again after the thread enters or leaves a watchdog.
+
+### Choosing an allowance
+
+**Make it at most the nesting limit minus 2,** which is 2 by default. Take off one more for each
+handler or cleanup that's running when you enter the watchdog, and have its handler accept.
+
+Each fault that's allowed may nest one deeper. The next, which is sent to the watchdog, needs a level
+of its own. The last level is for a cleanup that faults or hangs during the unwind. With the limit
+minus 1 the reader is still asked, but such a cleanup can end its process. With more, that can happen
+before it's asked. A voice's harmless faults count too, so if it needs more of them, raise the limit.
+
+### What a watchdog can't stop
+
+- **A cleanup that enters more frames with cleanups,** and then faults or hangs. If those do the same,
+  each nests one deeper until the process ends, whatever the allowance. Only a process of its own
+  protects the reader from such a voice.
+- **A hang at the nesting limit.** The overdue fault is then too deep, and ends the process.
+- **A hang while it's off duty.** That's in its own handler, in one further out, or in a cleanup of an
+  unwind that was accepted further out or by an outside handler. Only an outer watchdog that's still on
+  duty can stop those.
+- **A debugger** that keeps resuming, or accepts and so ends the thread. Nor does a deadline cut short
+  the wait for any outside handler.
+- **A slow unwind.** A voice with many cleanups can take the whole limit for each. One that's cut short
+  isn't run again, so what it held may stay held.
+- **A scheduler that doesn't step the thread,** or lets the voice `leave` the reader's frame.
 
 ## What's proved
 
@@ -100,8 +149,8 @@ These hold for any order of calls, any nesting limit and any frames, even ones t
 - A fault goes to the debugger, the frames from the innermost out, the process handler and the system
   handler. Nobody is asked until the one before has declined, or after someone has taken it.
 - No frame's handler is skipped, except those that NOTES.md leaves out for a fault in a handler or a
-  cleanup, and those are never asked. An outside handler that's set is skipped only if it's dead, or
-  is the faulting thread.
+  cleanup, and those inside the watchdog that the fault is sent to. Those are never asked. An outside
+  handler that's set is skipped only if it's dead, or is the faulting thread.
 - A reply is taken exactly when it matches the awaited request, the thread and the server are alive,
   and the deadline hasn't come. From then on, or once the server is dead, a live thread's next step
   asks someone later in the chain, or reports that nobody took the fault.
@@ -112,20 +161,37 @@ These hold for any order of calls, any nesting limit and any frames, even ones t
 - A fault is too deep exactly when its thread is already running as many handlers and cleanups as the
   limit. The next step then ends its process, and no step changes another process.
 
+**Watchdogs**
+- No step says `:run` at or past the deadline of a watchdog on duty. No handler inside a watchdog is
+  offered its overdue fault, or a fault that reaches the frames beyond its allowance while it's on duty.
+- A step raises a fault exactly when the thread is running and a watchdog on duty is late. It's for
+  the outermost, and is numbered, nested and dispatched like any other. `raise` never makes one that's
+  a watchdog's.
+- A fault counts once against each watchdog on duty as its first frame is asked, and at no other time.
+  That frame is the outermost of them that's spent or whose overdue fault it is, if there's one.
+- A deadline changes just when a step resumes from that watchdog's overdue fault, or calls for a
+  cleanup in an unwind that it accepted. It's then the step's time plus the limit.
+- A watchdog lasts until its frame is left, unwound or landed in, or its thread is removed.
+- `next_deadline` is the earliest deadline on duty. It's none just when there's none, or the thread
+  isn't running.
+
 **Records**
 - `step` says `:decided` at most once for each fault. It has said it for all of a thread's faults by
   the time that it says `:thread_ended` or `:process_ended`, or that the thread can be removed.
 - `record` then lists just who was asked or passed over, in order, with what each answered or why it
-  didn't. The outcome agrees with those entries.
+  didn't, and names the watchdog that the fault was sent to, if any. The outcome agrees with those
+  entries.
 
 **Calls**
 - A refused call changes nothing. `enter`, `leave`, `raise`, `answer` and `finish_cleanup` are
-  refused only out of turn. None of those, nor `reply` or `step`, changes another thread.
-- `remove_process` and `frames` are refused only for an unknown id. `remove_thread` is taken exactly
-  when the thread has no fault left to step through, and is dead or has no frames. That's always so
-  after `:thread_ended` or `:process_ended`.
-- `leave`, `raise`, `step`, `answer`, `reply` and `finish_cleanup` always end, and never allocate,
-  free or recurse. They never panic, except that `raise` would after a thread's 2^56th fault.
+  refused only out of turn, and `enter_watchdog` also for a frame with no handler. None of those, nor
+  `reply` or `step`, changes another thread.
+- `remove_process`, `frames` and `next_deadline` are refused only for an unknown id. `remove_thread` is
+  taken exactly when the thread has no fault left to step through, and is dead or has no frames. That's
+  always so after `:thread_ended` or `:process_ended`.
+- `leave`, `raise`, `step`, `answer`, `reply`, `finish_cleanup` and `next_deadline` always end, and
+  never allocate, free or recurse. They never panic, except that `raise` or `step` would after a
+  thread's 2^56th fault.
 
 The claims are in faults.stet, and the terms that they use are in rules/. They're stated against a
 history of each fault, which only proofs keep.
@@ -140,16 +206,22 @@ this kernel's threads or processes. A process that ends runs no cleanups.
 These are only tested:
 - That a removed id is never given out again, so a dead server stays dead. That rests on std's `IdMap`.
 - Which `Refusal` a refused call gives, and how a record reads as text.
+- That the allowance advised above gets the reader its thread back, from a voice whose cleanups enter
+  no frames with cleanups.
 - The size of the reserved stack, which test/reserved_stack.sh measures in an optimized build.
 
 tests/ has examples, and compares random runs of three threads with a slow, plain dispatcher. The runs
-make calls out of turn, repeat frames' ids, alter requests and use ids that have been removed.
+make calls out of turn, nest watchdogs, repeat frames' ids, alter requests and use ids that have been
+removed.
 
 ## Size and speed
 
 In an optimized build, a thread's reserved stack is 144 bytes for each level of nesting and one more,
 so 720 by default, however many frames it has. A search skips frames without handlers at no cost.
-Only `enter`, `record`, `frames` and the calls that add or remove a process or a thread use the heap.
+Only `enter`, `enter_watchdog`, `record`, `frames` and the calls that add or remove a process or a
+thread use the heap.
 
-On one x86-64 core, bench/main.stet takes about 60 ns for a fault that's caught one frame out. Each
-further frame takes about 20 ns to enter, ask and clean up, even at a million frames deep.
+On one x86-64 core, bench/main.stet takes about 75 ns for a fault that's caught one frame out, and
+80 ns if it's a watchdog's. Each further frame takes about 25 ns to enter, ask and clean up, even at a
+million frames deep. On a thread with watchdogs, counting a fault or checking the deadlines looks once
+at each watchdog and each fault that's being dispatched, however many frames there are.
