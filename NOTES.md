@@ -1,11 +1,11 @@
 # Notes
 
 ## Open questions about the spec
-- **Should a watchdog's own unwind be able to end the process?** It can, whatever the allowance. A
-  cleanup that enters a frame with a cleanup and then faults or hangs, and whose new cleanup does the
-  same, nests one deeper each time, and the spec ends the process at the limit. So a hostile voice
-  still needs a process of its own. The alternative is to drop such cleanups without running them,
-  which breaks rule 2.
+- **Should a late reply end a debugger's silence?** It doesn't. The ticket "Don't wait twice for a hung
+  debugger" says that a reply to any of its requests does, but rule 4 says that a late reply changes
+  nothing, and the ticket doesn't lift that. So only a reply that's taken ends the silence. The cost is
+  that a debugger that wakes up after all its deadlines isn't asked until it's set again. The
+  alternative is an exception to rule 4, and to "a refused call changes nothing".
 
 ## Rules that must always hold
 1. No frame is unwound until a handler has accepted the fault.
@@ -13,7 +13,7 @@
    that is left or unwound: a process that has ended runs no more cleanups.
 3. A fault is offered to the debugger, the frames from the innermost out, the process handler and the
    system handler, in that order, until one takes it. One that's sent to a watchdog skips the frames
-   inside that.
+   inside that, and a silent debugger is passed over.
 4. A dead or silent outside handler passes the fault onward, and a late reply changes nothing.
 5. Nesting beyond the limit ends the faulting process, and no other.
 6. Each fault yields one record, which says truly who was asked and what they answered.
@@ -21,6 +21,9 @@
 8. While its process lives, no handler or cleanup is cut short unless a step says so.
 9. A voice can't get around a watchdog on duty. No step says to run at or past its deadline, and no
    handler inside it is offered its overdue fault, or a fault beyond its allowance.
+10. A silent debugger is sent no new request for that process, and a debugger that hasn't timed out is
+    never passed over as silent.
+11. A record never says that a debugger timed out unless it was sent that fault.
 
 ## Other rules
 - A fault inside a handler goes to the debugger, the frames that the handler itself entered, the frames
@@ -42,7 +45,8 @@
 - The debugger is asked once for each fault. There's no second chance after the frames.
 - `:resume` isn't checked. If the cause wasn't mended, the thread just raises a new fault.
 - An outside handler is dead once its server thread or that thread's process has ended. It stays set,
-  and is recorded as `died`, until it's replaced. One that timed out is asked again for the next fault.
+  and is recorded as `died`, until it's replaced.
+- A process or system handler that timed out is asked again for the next fault.
 - A request that has been sent stands until its deadline, even if its handler is removed or replaced,
   or its server is stopped by a fault of its own.
 - If a step finds a handler both dead and late, it's recorded as `died`.
@@ -51,6 +55,17 @@
 - A handler that isn't set has no entry in the record.
 - When a process ends, all its threads stop with no cleanups, even in the middle of an unwind. Each
   fault that they hadn't reported still yields a record. A process outlives its last thread.
+
+### Silent debuggers
+- A process's debugger becomes silent when a step records it as `timed out`, if that request's server
+  is the process's debugger at that step, even if it has been set again since the request was sent.
+- While it's silent, a fault on any of that process's threads goes on as if it had passed, so it counts
+  against watchdogs. That's recorded as `silent`, unless it's `own_fault` or `died`.
+- The silence ends when `reply` takes any answer to a request that this server was sent as this
+  process's debugger, or when the process's debugger is set, even to the same server. A reply that's
+  refused doesn't end it, and nor does time. It can fall silent again.
+- The same server's other roles, and other processes, have no part in it. It's asked for those as ever,
+  and its timeouts and replies there neither start nor end this silence.
 
 ### Watchdogs
 - A watchdog is on duty when a fault raised now could reach its handler, by the first two rules above.
@@ -69,3 +84,5 @@
   The frames inside that are treated as having passed, but have no entry in the record.
 - A record names a watchdog only if the fault got as far as its handler. So it names none if the
   debugger took the fault, or it was too deep, or the process ended first.
+- A watchdog's own unwind can reach the nesting limit and end the process. No cleanup is dropped to
+  prevent that, so a hostile voice needs a process of its own.
