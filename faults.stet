@@ -59,7 +59,14 @@ ThreadId is Shown {
 type Process {
   has_ended: Bool = false,
   debugger: OutsideHandler? = none,
+  is_debugger_silent: Bool = false,  // It has timed out, and isn't asked until it's back.
   handler: OutsideHandler? = none,
+}
+
+// Notes whether a server that was asked in this role is silent. Only the debugger ever is, and only
+// by what it does as the debugger.
+fn Process.note_silence(edit self, role: Role, server: ThreadId, is_silent: Bool) {
+  if role is :debugger and @debugger?.server == some(server) { @is_debugger_silent = is_silent }
 }
 
 pub type Kernel {
@@ -232,13 +239,16 @@ pub fn Kernel.is_thread_alive(self, thread: ThreadId) -> Bool {
 }
 
 // Each of these three sets a handler, or removes it if given none. A request that has already been
-// sent stays with the handler that it was sent to.
+// sent stays with the handler that it was sent to. Setting the debugger ends its silence, even if
+// it's the same one.
 
 pub fn Kernel.set_debugger(edit self, process: ProcessId, handler: OutsideHandler?) fails Refusal {
   claim succeeds == (old self).is_process_alive(process)
   claim if succeeds { @has_set(old self, process, :debugger, handler) }
 
-  @live_process(process).debugger = handler
+  edit found = @live_process(process)
+  found.debugger = handler
+  found.is_debugger_silent = false
 }
 
 pub fn Kernel.set_process_handler(edit self, process: ProcessId, handler: OutsideHandler?)
@@ -726,8 +736,8 @@ fn Kernel.advance(edit self, thread: ThreadId, process: ProcessId, now: Duration
   }
 
   match @threads.at(thread.id).phase() {
-    some(:offering(role)) => @offer(thread, @handler_for(process, role), role, now)
-    some(:waiting(wait)) => @check_wait(thread, wait, now)
+    some(:offering(role)) => @offer(thread, process, role, now)
+    some(:waiting(wait)) => @check_wait(thread, process, wait, now)
     else => @move_within(thread, process, now)
   }
 }
@@ -735,18 +745,20 @@ fn Kernel.advance(edit self, thread: ThreadId, process: ProcessId, now: Duration
 fn Kernel.offer(
   edit self,
   thread: ThreadId,
-  handler: OutsideHandler?,
+  process: ProcessId,
   role: Role,
   now: Duration,
 ) -> Step? {
-  require @threads.has(thread.id)
+  require @threads.has(thread.id) and @processes.has(process.id)
   proved require @is_thread_alive(thread) and @state(thread).phase() == some(Phase.offering(role))
-  proved require handler == @handler_for(@state(thread).process, role)
+  proved require process == @state(thread).process
 
   claim @has_moved(old self, thread, now, result)
 
+  handler = @handler_for(process, role)
   is_server_alive = handler is some(found) and @is_thread_alive(found.server)
-  step = @threads.at(thread.id).offer(thread, role, handler, is_server_alive, now)
+  is_silent = role is :debugger and @processes.at(process.id).is_debugger_silent
+  step = @threads.at(thread.id).offer(thread, role, handler, is_server_alive, is_silent, now)
   proof same_line_same_skip((old self).state(thread), @state(thread))
   prove @has_same_chain(old self, thread)
   prove @searches_rightly(old self, thread, now, step) by { cases role }
@@ -754,14 +766,26 @@ fn Kernel.offer(
   step
 }
 
-fn Kernel.check_wait(edit self, thread: ThreadId, wait: Wait, now: Duration) -> Step? {
-  require @threads.has(thread.id)
+fn Kernel.check_wait(
+  edit self,
+  thread: ThreadId,
+  process: ProcessId,
+  wait: Wait,
+  now: Duration,
+) -> Step? {
+  require @threads.has(thread.id) and @processes.has(process.id)
   proved require @is_thread_alive(thread) and @state(thread).phase() == some(Phase.waiting(wait))
+  proved require process == @state(thread).process
 
   claim @has_moved(old self, thread, now, result)
 
   is_server_alive = @is_thread_alive(wait.server)
   step = @threads.at(thread.id).check_wait(wait, is_server_alive, now)
+  has_timed_out = step is none and is_server_alive
+  if has_timed_out {
+    @processes.at(process.id).note_silence(wait.role, wait.server, true)
+  }
+
   proof same_line_same_skip((old self).state(thread), @state(thread))
   prove @searches_rightly(old self, thread, now, step) by { cases wait.role }
   prove @keeps_line(old self, thread, step)

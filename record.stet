@@ -11,6 +11,7 @@ pub type Reply =
   | answered(Answer)
   | died  // Its server ended, before the request or while the fault waited.
   | timed_out
+  | silent       // It's a debugger that timed out earlier and isn't back, so it wasn't asked.
   | own_fault    // Its server is the faulting thread, which is stopped and so can't answer.
   | interrupted  // It was still being asked when the fault was superseded or its process ended.
 
@@ -55,6 +56,7 @@ fn Reply.words(self) -> Str {
     :answered(:accept) => "accepted"
     :died => "died"
     :timed_out => "timed out"
+    :silent => "was silent"
     :own_fault => "was the faulting thread"
     :interrupted => "was interrupted"
   }

@@ -11,7 +11,7 @@ fn main() {
   time("a fault caught 1 frame out", million, () => catch_faults(million, 1))
   time("a fault caught 16 frames out", million, () => catch_faults(million, 16))
   time("a frame of a fault caught a million out", million, () => catch_faults(1, million))
-  time("one of 100,000 threads whose debugger is silent", 100_000, () => time_out(100_000))
+  time("one of 100,000 threads whose debugger times out", 100_000, () => time_out(100_000))
   time("an overdue fault caught 1 frame out", million, () => catch_hangs(million))
 }
 

@@ -41,6 +41,8 @@ pub data Model {
   live: List<ProcessId> = [],
   threads: Map<ThreadId, ModelThread> = Map(),
   handlers: Map<(ProcessId?, Role), OutsideHandler?> = Map(),
+  // Each process whose debugger is silent, and its server.
+  silent: Set<(ProcessId, ThreadId)> = Set(),
 }
 
 pub fn Model.add_process(edit self, process: ProcessId) {
@@ -74,6 +76,7 @@ pub fn Model.set_handler(edit self, process: ProcessId, role: Role, handler: Out
   if role is not :system_handler { @check_process(process) }
   owner: ProcessId? = if role is :system_handler { none } else { process }
   @handlers[(owner, role)] = handler
+  if role is :debugger { @silent.retain(((other, _)) => other != process) }
 }
 
 fn Model.kill(edit self, process: ProcessId) { @live.retain(other => other != process) }
@@ -213,6 +216,11 @@ fn Model.try_step(edit self, id: ThreadId, now: Duration) -> Step? {
       is_alive = before.is_alive(request.server)
       if is_alive and now < request.deadline { return :wait(request.deadline) }
       thread.top().hear(if is_alive { :timed_out } else { :died })
+      debugger = before.handlers.get((thread.process, :debugger)) else none
+      if is_alive and request.role is :debugger and debugger?.server == request.server {
+        @silent.add((thread.process, request.server))
+      }
+
       return none
     }
     :acting => return thread.act(now)
@@ -267,6 +275,11 @@ fn ModelFault.ask_next(edit self, model: Model, id: ThreadId, now: Duration) -> 
       @record.entries.push(Entry { party: :outside(role, server), reply: :interrupted })
       if server == id or not model.is_alive(server) {
         @hear(if server == id { :own_fault } else { :died })
+        return none
+      }
+
+      if role is :debugger and model.silent.has((model.threads[id].process, server)) {
+        @hear(:silent)
         return none
       }
 

@@ -47,7 +47,7 @@ test "a fault in a cleanup can't bring back a thread that is being ended" {
   expect rig.finish_cleanup() == :thread_ended
 }
 
-test "a silent handler passes the fault onward at its deadline" {
+test "a handler that doesn't answer passes the fault onward at its deadline" {
   var rig = Rig([handler(1)])
   _ = rig.attach(:debugger)
   rig.now = 5s

@@ -362,6 +362,7 @@ test "the runs reach the hard cases" {
     "nested and process_ended",
     "died",
     "timed_out",
+    "silent",
     "own_fault",
     "interrupted",
     "a reply refused as not_awaited",
