@@ -471,7 +471,7 @@ pub fn Kernel.finish_cleanup(edit self, thread: ThreadId) fails Refusal {
 }
 
 // An outside handler answers. It's refused from the deadline on, and if the server has ended,
-// whether or not `step` has noticed yet.
+// whether or not `step` has noticed yet. A debugger's reply that's taken ends its silence.
 pub fn Kernel.reply(edit self, request: Request, answer: Answer, now: Duration) fails Refusal {
   spec history = (old self).history(request.thread)
 
@@ -509,7 +509,9 @@ pub fn Kernel.reply(edit self, request: Request, answer: Answer, now: Duration) 
 
   @check_alive(request.thread)
   if now >= request.deadline or not @is_thread_alive(request.server) { fail :not_awaited }
+  process = @threads.at(request.thread.id).process
   @threads.at(request.thread.id).reply(request, answer)
+  @processes.at(process.id).note_silence(request.role, request.server, false)
 }
 
 // Moves the thread's dispatch on, and says what to do next. `now` is the time since any fixed

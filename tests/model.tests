@@ -186,6 +186,9 @@ pub fn Model.reply(edit self, request: Request, answer: Answer, now: Duration) {
   }
 
   @threads[request.thread].top().hear(:answered(answer))
+  if request.role is :debugger {
+    _ = @silent.swap_remove((@threads[request.thread].process, request.server))
+  }
 }
 
 pub fn Model.step(edit self, id: ThreadId, now: Duration) -> Step {

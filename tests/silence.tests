@@ -1,4 +1,6 @@
-import ../faults { Fault, Kernel, OutsideHandler, ProcessId, Request, Step, ThreadId, Watchdog }
+import ../faults {
+  Answer, Fault, Kernel, OutsideHandler, ProcessId, Request, Step, ThreadId, Watchdog,
+}
 import ./helpers { cleanup, handler, sent }
 
 const crash = Fault { cause: :bad_access, address: 5 }
@@ -86,6 +88,14 @@ fn after_hang() -> Scene {
   scene
 }
 
+// During the hang, `b` sends a request too. Returns that, which stands until 350.
+fn Scene.hang_with_request_left(edit self) -> Request {
+  _ = @start_hang()
+  request = sent(@raise(@b, 150ms))
+  @end_hang()
+  request
+}
+
 fn Scene.expect_silence(edit self, now: Duration) {
   expect @fault_without_waiting(@a, now)
     .ends_with(": debugger was silent; frame 1 resumed; resumed")
@@ -107,6 +117,58 @@ test "a debugger that's set again is asked again, and can fall silent again" {
   expect request.server == scene.debugger.server and request.deadline == 500ms
   expect scene.resume_in_frame(scene.a, 500ms).contains("debugger timed out")
   scene.expect_silence(500ms)
+}
+
+test "a request that was already sent stands, and a reply to it ends the silence" {
+  var scene = Scene.new()
+  request = scene.hang_with_request_left()
+  expect scene.kernel.step(scene.b, 200ms) == :wait(350ms)
+  scene.kernel.reply(request, :resume, 250ms)
+  expect scene.resume(scene.b, 250ms) == "fault 1, bad_access at 0x5: debugger resumed; resumed"
+  expect sent(scene.raise(scene.a, 250ms)).server == scene.debugger.server
+}
+
+test "any answer ends the silence at once, and the debugger can fall silent again" {
+  var scene = Scene.new()
+  request = scene.hang_with_request_left()
+  scene.kernel.reply(request, each(Answer.all), 349ms)
+  expect sent(scene.raise(scene.a, 349ms)).deadline == 549ms
+  expect scene.resume_in_frame(scene.a, 549ms).contains("debugger timed out")
+  scene.expect_silence(549ms)
+}
+
+test "a late reply changes nothing, so it doesn't end the silence" {
+  var scene = Scene.new()
+  timed_out = scene.start_hang()
+  unnoticed = sent(scene.raise(scene.b, 150ms))
+  scene.end_hang()
+  expect scene.kernel.reply(each(timed_out, unnoticed), :resume, 350ms) fails :not_awaited
+  scene.expect_silence(350ms)
+}
+
+test "a reply to a request that was never sent doesn't end the silence" {
+  var scene = Scene.new()
+  request = scene.hang_with_request_left()
+  expect scene.kernel.reply(Request { ..request, number: 2 }, :resume, 250ms) fails :not_awaited
+  scene.expect_silence(250ms)
+}
+
+test "a reply for another process doesn't end the silence" {
+  var scene = after_hang()
+  neighbor = scene.add_neighbor()
+  scene.kernel.reply(sent(scene.raise(neighbor, 200ms)), :resume, 200ms)
+  scene.expect_silence(200ms)
+}
+
+test "a reply from the debugger that was replaced doesn't end the new one's silence" {
+  var scene = Scene.new()
+  scene.kernel.set_debugger(scene.process, OutsideHandler { ..scene.add_server(), timeout: 1s })
+  request = sent(scene.raise(scene.b, 0ms))
+  scene.kernel.set_debugger(scene.process, scene.debugger)
+  _ = scene.start_hang()
+  scene.end_hang()
+  scene.kernel.reply(request, :resume, 250ms)
+  scene.expect_silence(250ms)
 }
 
 test "a debugger isn't silent for the timeout of the one that it replaced" {
