@@ -123,6 +123,11 @@ pub type Kernel {
     }
   }
 
+  // No other call starts or ends a debugger's silence.
+  claim every pub method except [remove_process, set_debugger, reply, step] {
+    every process: ProcessId { @is_silent(process) == (old self).is_silent(process) }
+  }
+
   // No other call ends a process.
   claim every pub method except [step, remove_process] {
     every process: ProcessId {
@@ -188,6 +193,8 @@ pub fn Kernel.remove_process(edit self, process: ProcessId) fails Refusal {
     @is_process_alive(other) == (other != process and (old self).is_process_alive(other))
   }
 
+  claim @has_ended_silence(old self, process)
+
   claim every thread: ThreadId {
     @is_thread_alive(thread)
       == ((old self).is_thread_alive(thread) and @state(thread).process != process)
@@ -245,6 +252,7 @@ pub fn Kernel.is_thread_alive(self, thread: ThreadId) -> Bool {
 pub fn Kernel.set_debugger(edit self, process: ProcessId, handler: OutsideHandler?) fails Refusal {
   claim succeeds == (old self).is_process_alive(process)
   claim if succeeds { @has_set(old self, process, :debugger, handler) }
+  claim if succeeds { @has_ended_silence(old self, process) }
 
   edit found = @live_process(process)
   found.debugger = handler
@@ -500,6 +508,13 @@ pub fn Kernel.reply(edit self, request: Request, answer: Answer, now: Duration) 
       and (old self).is_thread_alive(wait.server)
   }
 
+  // It ends a silence just when it's from the process's debugger, to a request that it got as that.
+  claim if succeeds {
+    process = @state(request.thread).process
+    is_back = request.role is :debugger and (old self).is_debugger(process, request.server)
+    @has_ended_silence(old self, if is_back { process } else { none })
+  }
+
   claim @keeps_other_threads(old self, request.thread)
 
   claim never allocates
@@ -576,6 +591,22 @@ pub fn Kernel.step(edit self, thread: ThreadId, now: Duration) -> Step fails Ref
   }
 
   claim if succeeds and result is :send(request) { @state(thread).awaited(thread) == some(request) }
+
+  // A debugger falls silent just when a step gives up waiting for it, and no step ends a silence.
+  claim every process: ProcessId {
+    if @is_process_alive(process) {
+      @is_silent(process)
+        == ((old self).is_silent(process) or (old self).silences(thread, now, process))
+    }
+  }
+
+  // A silent debugger is sent no new request for that process.
+  claim if succeeds and result is :send(request) and request.role is :debugger {
+    not (old self).is_silent(was.process) and not @is_silent(was.process)
+  }
+
+  // An outside handler is never said to have timed out unless it was sent that fault.
+  claim if succeeds { @history(thread).times_out_only_sent(history, result) }
 
   // The frames in line are asked from the innermost out, and all before the process handler. Only
   // those inside the watchdog that the fault is sent to are skipped.
@@ -657,7 +688,7 @@ pub fn Kernel.step(edit self, thread: ThreadId, now: Duration) -> Step fails Ref
       if process == @state(thread).process and result is :decided(:unhandled | :too_deep) {
         not @is_process_alive(process)
       } else {
-        identical(@processes.get(process.id), (old self).processes.get(process.id))
+        identical(@processes.get(process.id), (old self).process_after(thread, now, process))
       }
     }
   }

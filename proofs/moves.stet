@@ -12,7 +12,7 @@ spec fn Kernel.has_moved(
   step: Step?,
 ) -> Bool {
   @has_thread_of(before, thread)
-    and @spares_others(before, thread, step)
+    and @spares_others(before, thread, now, step)
     and @ends_rightly(before, thread, step)
     and @state(thread).reports_rightly(before.state(thread), step)
     and @unwinds_rightly(before, thread, step)
@@ -32,7 +32,7 @@ proof fn moves_join(a: Kernel, b: Kernel, c: Kernel, thread: ThreadId, now: Dura
   claim c.has_moved(a, thread, now, step)
 
   if not identical(b, a) {
-    sparing_joins(a, b, c, thread, step)
+    sparing_joins(a, b, c, thread, now, step)
     reporting_joins(a.state(thread), b.state(thread), c.state(thread), step)
     unwinding_joins(a, b, c, thread, step)
     searching_joins(a, b, c, thread, now, step)
@@ -54,7 +54,15 @@ spec fn are_in_a_row(a: Kernel, b: Kernel, c: Kernel, thread: ThreadId) -> Bool 
     and b.is_thread_alive(thread) == a.is_thread_alive(thread)
 }
 
-spec fn Kernel.spares_others(self, before: Kernel, thread: ThreadId, step: Step?) -> Bool {
+// Short of ending it, all that moves do to a process is to silence its debugger. Only the first can
+// do that, since no quiet move leaves its thread waiting.
+spec fn Kernel.spares_others(
+  self,
+  before: Kernel,
+  thread: ThreadId,
+  now: Duration,
+  step: Step?,
+) -> Bool {
   opaque
 
   require @has_thread_of(before, thread)
@@ -65,16 +73,29 @@ spec fn Kernel.spares_others(self, before: Kernel, thread: ThreadId, step: Step?
       if process == @state(thread).process and step is some(:decided(:unhandled | :too_deep)) {
         not @is_process_alive(process)
       } else {
-        identical(@processes.get(process.id), before.processes.get(process.id))
+        identical(@processes.get(process.id), before.process_after(thread, now, process))
       }
+    }
+    and match step {
+      none => not (@is_thread_alive(thread) and @state(thread).phase() is some(:waiting(_)))
+      some(:send(request)) =>
+        request.role is not :debugger or not @is_silent(@state(thread).process)
+      else => true
     }
 }
 
-proof fn sparing_joins(a: Kernel, b: Kernel, c: Kernel, thread: ThreadId, step: Step?) {
+proof fn sparing_joins(
+  a: Kernel,
+  b: Kernel,
+  c: Kernel,
+  thread: ThreadId,
+  now: Duration,
+  step: Step?,
+) {
   require are_in_a_row(a, b, c, thread)
-  require b.spares_others(a, thread, none), c.spares_others(b, thread, step)
+  require b.spares_others(a, thread, now, none), c.spares_others(b, thread, now, step)
 
-  claim c.spares_others(a, thread, step)
+  claim c.spares_others(a, thread, now, step)
 }
 
 spec fn Kernel.ends_rightly(self, before: Kernel, thread: ThreadId, step: Step?) -> Bool {

@@ -66,11 +66,12 @@ pub spec fn Thread.has_reported(self, before: History, step: Step?) -> Bool {
     and @history.of(number).outcome == some(outcome)
 }
 
-// What every move does about answers and reports.
+// What every move does about answers, timeouts and reports.
 pub spec fn Thread.reports_rightly(self, before: Thread, step: Step?) -> Bool {
   opaque
 
   @history.has_no_new_answer(before.history)
+    and @history.times_out_only_sent(before.history, step)
     and @has_reported(before.history, step)
     and (step is none or (step is some(:decided(_))) == (@phase() is some(:reported(_))))
     and if before.phase() is some(:decided(outcome)) {

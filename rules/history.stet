@@ -4,7 +4,7 @@
 // The claims in faults.stet say what each call writes here, going by its arguments and its result.
 // The dispatcher's own state is then proved to agree with it.
 
-import ../protocol { Fault, Outcome }
+import ../protocol { Fault, Outcome, Step }
 import ../record { Entry, Party, Record, Reply }
 import ../stack { Frame, Slot }
 
@@ -132,6 +132,26 @@ pub spec fn History.has_no_new_answer(self, before: History) -> Bool {
       and every at, entry in account.entries {
         entry.reply is not :answered(_) or before.accounts[index].entries.get(at) == some(entry)
       }
+  }
+}
+
+// Whether each outside handler that has timed out since `before` was being waited for then, and
+// each that's newly waited for is sent that very fault by this step.
+pub spec fn History.times_out_only_sent(self, before: History, step: Step?) -> Bool {
+  @accounts.size == before.accounts.size and every index, account in @accounts {
+    every at, entry in account.entries {
+      was = before.accounts[index].entries.get(at)
+      was == some(entry) or match entry {
+        Entry { party: :outside(_, _), reply: :timed_out } =>
+          was == some(Entry { ..entry, reply: :interrupted })
+        Entry { party: :outside(role, server), reply: :interrupted } => step is some(:send(request))
+          and request.number == index + 1
+          and request.fault == account.fault
+          and request.role == role
+          and request.server == server
+        else => true
+      }
+    }
   }
 }
 
