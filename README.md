@@ -80,6 +80,22 @@ Waking threads is your scheduler's job: after `:send` or `:wait`, step the threa
 reply comes, when the server ends, or at the deadline. When a process ends, step each of its threads
 until it says `:process_ended`, to get the records of the faults that they were dispatching.
 
+## A debugger that hangs
+
+Once a step records a process's debugger as `timed out`, it's *silent*. Later faults on any of that
+process's threads pass it over with no request and no wait, and their records say
+`debugger was silent`. Requests that it has already been sent stand until their own deadlines.
+
+**It's asked again** after either of these, and never just because time has passed:
+- You call `set_debugger` for that process, even with the same server.
+- It replies in time to another request that it was sent as that process's debugger.
+
+A late reply is refused and changes nothing. So a debugger that wakes up after all its deadlines has
+to be set again.
+
+The same server is asked as before in its other roles, and for other processes. Process and system
+handlers never become silent, since they may be all that keeps a process alive.
+
 ## Watchdogs
 
 The reader enters its frame as a watchdog before each call of a voice:
@@ -150,7 +166,7 @@ These hold for any order of calls, any nesting limit and any frames, even ones t
   handler. Nobody is asked until the one before has declined, or after someone has taken it.
 - No frame's handler is skipped, except those that NOTES.md leaves out for a fault in a handler or a
   cleanup, and those inside the watchdog that the fault is sent to. Those are never asked. An outside
-  handler that's set is skipped only if it's dead, or is the faulting thread.
+  handler that's set is skipped only if it's dead, is the faulting thread, or is a silent debugger.
 - A reply is taken exactly when it matches the awaited request, the thread and the server are alive,
   and the deadline hasn't come. From then on, or once the server is dead, a live thread's next step
   asks someone later in the chain, or reports that nobody took the fault.
@@ -160,6 +176,14 @@ These hold for any order of calls, any nesting limit and any frames, even ones t
   Nothing that has ended comes back to life, unless a removed id is reused (see below).
 - A fault is too deep exactly when its thread is already running as many handlers and cleanups as the
   limit. The next step then ends its process, and no step changes another process.
+
+**Silent debuggers**
+- A live process's debugger falls silent exactly when a step records it as timed out, and that request's
+  server is still its debugger. Nothing else starts a silence.
+- A silent debugger is sent no new request for that process. It's recorded as silent, unless it's dead
+  or is the faulting thread, and the fault goes on to the frames.
+- A live process's silence ends exactly when its debugger is set, or when `reply` takes that server's
+  answer to a request that it was sent as that process's debugger.
 
 **Watchdogs**
 - No step says `:run` at or past the deadline of a watchdog on duty. No handler inside a watchdog is
@@ -181,6 +205,7 @@ These hold for any order of calls, any nesting limit and any frames, even ones t
 - `record` then lists just who was asked or passed over, in order, with what each answered or why it
   didn't, and names the watchdog that the fault was sent to, if any. The outcome agrees with those
   entries.
+- An outside handler is recorded as timed out only if a step sent it that very fault.
 
 **Calls**
 - A refused call changes nothing. `enter`, `leave`, `raise`, `answer` and `finish_cleanup` are
