@@ -852,6 +852,7 @@ fn Kernel.move_within(edit self, thread: ThreadId, process: ProcessId, now: Dura
   prove @keeps_line(old self, thread, step)
   prove @passes_onward(old self, thread, now, step)
   prove @runs_rightly(old self, thread, step)
+  prove @spares_others(old self, thread, now, step)
   step
 }
 
