@@ -59,12 +59,12 @@ demo/main.stet is a screen reader whose voices go wrong in six ways. Build and r
 | `add_process`, `add_thread` | Make a process, or a thread with its reserved stack |
 | `remove_process`, `remove_thread` | Kill and forget a process, or forget a thread that's finished. Call them for those that have ended, too |
 | `set_debugger`, `set_process_handler`, `set_system_handler` | Name the thread that serves an outside handler, and its timeout |
-| `enter`, `leave` | A thread, a handler or a cleanup calls a function, or returns from one. If `leave` returns a frame with a cleanup, run that |
+| `enter`, `leave` | A thread, a handler or a cleanup calls a function, or returns from one. If `leave` returns a frame with a cleanup, run that as ordinary code (see below) |
 | `enter_watchdog` | The same as `enter`, for a frame with a handler, a time limit and an allowance of faults |
 | `next_deadline` | When to interrupt a running thread and step it, if it has a watchdog on duty |
 | `raise` | A thread, a handler or a cleanup faults |
 | `step` | Says what to do next. protocol.stet explains each `Step` |
-| `answer`, `finish_cleanup`, `reply` | A frame's handler, a cleanup or an outside handler is done |
+| `answer`, `finish_cleanup`, `reply` | A frame's handler, a cleanup or an outside handler that `step` called for is done |
 | `record` | Who was asked and what they answered. Call it when `step` says `:decided` |
 | `frames`, `is_thread_alive`, `is_process_alive` | Look at a thread or a process |
 
@@ -75,6 +75,9 @@ outside handler accepts, the whole thread is unwound and ends. A call that's out
 A handler or a cleanup that faults is cut short if that fault is accepted outside it. `step` then
 says `:decided(:superseded)` for a handler, or `:cleanup_superseded` for a cleanup. It's always the
 innermost one that's running. Drop it, and don't call `answer` or `finish_cleanup` for it.
+
+A cleanup that `leave` returns is ordinary code to the dispatcher. Never call `finish_cleanup` for it.
+It doesn't count toward the nesting limit, and no `:cleanup_superseded` comes if it's cut short.
 
 Waking threads is your scheduler's job: after `:send` or `:wait`, step the thread again when the
 reply comes, when the server ends, or at the deadline. When a process ends, step each of its threads
@@ -145,37 +148,43 @@ before it's asked. A voice's harmless faults count too, so if it needs more of t
 ## What's proved
 
 These hold for any order of calls, any nesting limit and any frames, even ones that share an id.
+A cleanup here is one that a step calls for, and not one that `leave` returns.
 
 **Unwinding**
-- A step removes frames only for a fault that has been accepted. A fault is accepted only by
-  `answer(:accept)` while a frame's handler runs for it, or by a timely `reply(:accept)` to the very
-  request that it's waiting on. No other call removes a frame, apart from `leave` and
-  `remove_thread`.
+- Only `step`, `leave` and `remove_thread` remove frames, and a step does so only for a fault that has
+  been accepted.
+- A fault is accepted only by `answer(:accept)` while a frame's handler runs for it, or by a timely
+  `reply(:accept)` to the very request that it's waiting on.
 - Frames go innermost first. A step calls for a cleanup only as it removes that frame, and never
   removes a frame that has a cleanup without calling for it.
 - An unwind never removes the frame that accepted, and `:land` leaves that frame on top.
   `:thread_ended` comes only after an outside handler has accepted, and leaves no frame.
-- A running handler or cleanup is cut short exactly when a fault is accepted outside it, once its own
-  frames are gone and before any other is unwound. A step always says so, unless the process ends.
-  So a landing's `nesting` is the number that have been called for, and haven't returned or been
-  superseded.
+- While its process lives, a running handler or cleanup is cut short exactly when a fault is accepted
+  outside it. A step says so once its own frames are gone, and before any other frame is unwound.
+- A landing's `nesting` is the number of handlers and cleanups that are still running.
 - `:resume` comes only after a handler has answered `:resume`.
 
 **Asking**
 - A fault goes to the debugger, the frames from the innermost out, the process handler and the system
   handler. Nobody is asked until the one before has declined, or after someone has taken it.
-- No frame's handler is skipped, except those that NOTES.md leaves out for a fault in a handler or a
-  cleanup, and those inside the watchdog that the fault is sent to. Those are never asked. An outside
-  handler that's set is skipped only if it's dead, is the faulting thread, or is a silent debugger.
+- A frame's handler is skipped exactly when it's inside the watchdog that the fault is sent to, or
+  NOTES.md leaves it out for a fault in a handler or a cleanup.
+- An outside handler that's set is skipped only if it's dead, is the faulting thread, or is a silent
+  debugger.
 - A reply is taken exactly when it matches the awaited request, the thread and the server are alive,
-  and the deadline hasn't come. From then on, or once the server is dead, a live thread's next step
-  asks someone later in the chain, or reports that nobody took the fault.
-- A thread dies only by `:thread_ended`, by `remove_thread` or with its process. A process dies only
-  by `remove_process`, or by a fault of its own that's unhandled or too deep.
-- `:process_ended` comes only once the thread's process has ended, and `:thread_ended` never does.
-  Nothing that has ended comes back to life, unless a removed id is reused (see below).
+  and the deadline hasn't come.
+- If the deadline comes or the server dies with no reply taken, a live thread's next step asks someone
+  later in the chain, or reports that nobody took the fault.
+
+**Ending**
 - A fault is too deep exactly when its thread is already running as many handlers and cleanups as the
-  limit. The next step then ends its process, and no step changes another process.
+  limit. Nobody is asked about it, and the step that reports it ends its process.
+- A process dies only by `remove_process`, or by a fault of its own that's unhandled or too deep. All
+  its threads die with it, even those that serve other processes' handlers.
+- Otherwise a thread dies only by `:thread_ended` or `remove_thread`.
+- A step says `:process_ended` only if the thread's process has ended, and `:thread_ended` only if it
+  hasn't.
+- Nothing that has ended comes back to life, unless a removed id is reused (see below).
 
 **Silent debuggers**
 - A live process's debugger falls silent exactly when a step records it as timed out, and that request's
@@ -186,31 +195,35 @@ These hold for any order of calls, any nesting limit and any frames, even ones t
   answer to a request that it was sent as that process's debugger.
 
 **Watchdogs**
-- No step says `:run` at or past the deadline of a watchdog on duty. No handler inside a watchdog is
-  offered its overdue fault, or a fault that reaches the frames beyond its allowance while it's on duty.
+- No step says `:run` at or past the deadline of a watchdog on duty. A late step can still resume,
+  land, or call for a handler or a cleanup, and only your timer stops that code.
+- No handler inside a watchdog is offered its overdue fault. Nor is one offered a fault beyond its
+  allowance, while the watchdog is on duty.
 - A step raises a fault exactly when the thread is running and a watchdog on duty is late. It's for
   the outermost, and is numbered, nested and dispatched like any other. `raise` never makes one that's
   a watchdog's.
-- A fault counts once against each watchdog on duty as its first frame is asked, and at no other time.
-  That frame is the outermost of them that's spent or whose overdue fault it is, if there's one.
+- A fault counts once against each watchdog on duty, as its first frame is asked, and at no other time.
+- A fault that reaches the frames goes first to the outermost watchdog on duty that's over its
+  allowance, or whose overdue fault it is, if there's one.
 - A deadline changes just when a step resumes from that watchdog's overdue fault, or calls for a
   cleanup in an unwind that it accepted. It's then the step's time plus the limit.
 - A watchdog lasts until its frame is left, unwound or landed in, or its thread is removed.
-- `next_deadline` is the earliest deadline on duty. It's none just when there's none, or the thread
-  isn't running.
+- `next_deadline` is the earliest deadline among the watchdogs on duty. It's none just when no watchdog
+  is on duty, or the thread isn't running.
 
 **Records**
-- `step` says `:decided` at most once for each fault. It has said it for all of a thread's faults by
-  the time that it says `:thread_ended` or `:process_ended`, or that the thread can be removed.
-- `record` then lists just who was asked or passed over, in order, with what each answered or why it
-  didn't, and names the watchdog that the fault was sent to, if any. The outcome agrees with those
-  entries.
+- `step` says `:decided` at most once for each fault. It has said it for all of a thread's faults
+  before it says `:thread_ended` or `:process_ended`, and before the thread can be removed.
+- After `:decided`, `record` lists just who was asked and which outside handlers were skipped, in order,
+  with what each answered or why it didn't. Frames that were skipped aren't listed. It names the
+  watchdog that the fault was sent to, if any, and its outcome agrees with its entries.
 - An outside handler is recorded as timed out only if a step sent it that very fault.
 
 **Calls**
 - A refused call changes nothing. `enter`, `leave`, `raise`, `answer` and `finish_cleanup` are
-  refused only out of turn, and `enter_watchdog` also for a frame with no handler. None of those, nor
-  `reply` or `step`, changes another thread.
+  refused only out of turn, and `enter_watchdog` also for a frame with no handler.
+- A call for one thread never changes another's frames, faults or watchdogs. A step can still end the
+  thread's own process or silence its debugger, but it changes no other process.
 - `remove_process`, `frames` and `next_deadline` are refused only for an unknown id. `remove_thread` is
   taken exactly when the thread has no fault left to step through, and is dead or has no frames. That's
   always so after `:thread_ended` or `:process_ended`.
@@ -226,7 +239,8 @@ history of each fault, which only proofs keep.
 They cover what the dispatcher says, and not what you do about it. You have to step each thread, run
 each cleanup that `step` or `leave` hands you, and pass a `now` that doesn't go backward. `reply`
 takes your word for who is replying. An id from another `Kernel` isn't refused, and may name one of
-this kernel's threads or processes. A process that ends runs no cleanups.
+this kernel's threads or processes. A process that ends runs no cleanups, and a cleanup that's cut short
+may have done nothing yet.
 
 These are only tested:
 - That a removed id is never given out again, so a dead server stays dead. That rests on std's `IdMap`.
