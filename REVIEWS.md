@@ -46,3 +46,47 @@ debugger's timeout is 200, and the reader's watchdog has a limit of 100 and an a
 9. **Very many watchdogs on one thread take quadratic time,** if the scheduler calls `next_deadline` as
    the README says. Entering, asking and unwinding 10,000 took 0.16 s, and 100,000 took 27 s. Nesting
    65,535 faults under one watchdog took 28 s. A real caller is unlikely to get that far.
+
+## 2027-01-09, at 8a2f02c
+
+**No bug found.** The review above looked mostly at watchdogs and debuggers. This one added process
+and system handlers, processes that serve each other, and the things that are only tested. From a
+separate project, in optimized builds, I tried:
+- 20,000 random runs (19 million calls) against a second dispatcher, written in Python from the tickets
+  and NOTES.md. They had several processes, all three outside roles, servers that fault, die or are
+  replaced, processes killed in the middle of a dispatch, and calls out of turn. Every step, deadline,
+  refusal and record's text was the same in both.
+- Adding and removing a process and a thread more than 2^32 times. The first ids never came back, and
+  a dead server stayed dead.
+- 400,000 processes that each crash, and 400,000 recorded faults on a stack 400,000 frames deep. Each
+  took under a second, and the time grew in step with the size.
+- The package as a user gets it from `stet add`, without its saved proofs. The README's example is
+  released under `must only panic explicitly`, `stet prove deps` passes, and ids work as a Map's keys.
+
+### For the owner to decide
+
+These follow the rules as written, but could hurt a user. The worst is first. Times are in
+milliseconds, and an outside handler's timeout is 200 unless it says otherwise.
+
+1. **A debugger that's only busy falls silent.** Four threads fault at 0, and it answers one every 60.
+   Three replies are taken, the fourth request times out at 200, and its reply at 240 is refused. At
+   9,000 a fault that it would have resumed gives `debugger was silent; unhandled`, and the process
+   ends. So the first gap above doesn't need a debugger that ever hung.
+2. **A watchdog's handler can't tell why it was called.** `:call_handler` is the same whether the voice
+   passed or was skipped, and `record` is refused until the fault is decided. A reader that passes the
+   faults it doesn't know ends its process on the first one beyond the allowance, though the voice might
+   have mended it: `(sent to watchdog 1): frame 1 passed; unhandled`. An `overdue` at the watchdog's id
+   that the voice raises itself also looks like the real one.
+3. **A process handler's acceptance may not save the process.** It accepts, and a cleanup faults during
+   the unwind. No frame is asked, so an outside handler has to take that fault too. If it's late, the
+   record is `fault 2 (during fault 1), bad_access at 0x5: process_handler timed out; unhandled`, and
+   the process ends with the outer cleanups not run.
+4. **One process's hung debugger can end another process.** The system handler's server has a harmless
+   fault at 0, and waits 500 for its own debugger. Another process's fault, sent to it at 0, gives
+   `system_handler timed out; unhandled` at 200. The server resumes at 500.
+5. **Pausing a watched voice in the debugger makes it overdue.** With a limit of 100 and a timeout of
+   5,000, the debugger gets a fault at 1 and resumes it at 3,000. The next step raises `overdue`. Unless
+   the debugger resumes that too, the reader is called for a voice that ran for 1 ms.
+6. **A record can say `resumed` or `accepted` for a thread that never goes on.** A's handler answers, and
+   B's unhandled fault ends the process before A's next step. That step still says `:decided(:resumed)`,
+   the record ends `frame 1 resumed; resumed`, and only the step after it says `:process_ended`.
