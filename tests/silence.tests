@@ -189,6 +189,31 @@ test "a debugger that's set again during the wait still falls silent" {
   scene.expect_silence(200ms)
 }
 
+test "a debugger that's only busy is asked again, and can still fall silent" {
+  var scene = Scene.new()
+  answered = sent(scene.raise(scene.a, 0ms))
+  missed = sent(scene.raise(scene.b, 0ms))
+  scene.kernel.reply(answered, :resume, 120ms)
+  _ = scene.resume(scene.a, 120ms)
+  expect scene.resume_in_frame(scene.b, 200ms)
+    == "fault 1, bad_access at 0x5: debugger timed out; frame 1 resumed; resumed"
+  expect scene.kernel.reply(missed, :resume, 240ms) fails :not_awaited
+
+  expect sent(scene.raise(scene.a, 9000ms)).role == :debugger
+  expect scene.resume_in_frame(scene.a, 9200ms).contains("debugger timed out")
+  expect scene.fault_without_waiting(scene.a, 9200ms)
+    == "fault 3, bad_access at 0x5: debugger was silent; frame 1 resumed; resumed"
+}
+
+test "an old request doesn't silence a debugger that has been set again" {
+  var scene = Scene.new()
+  _ = scene.hang_with_request_left()
+  scene.kernel.set_debugger(scene.process, scene.debugger)
+  expect scene.resume_in_frame(scene.b, 350ms).contains("debugger timed out")
+  request = sent(scene.raise(scene.a, 400ms))
+  expect request.role == :debugger and request.deadline == 600ms
+}
+
 test "a silent debugger that's removed has no entry" {
   var scene = after_hang()
   scene.kernel.set_debugger(scene.process, none)
