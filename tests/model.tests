@@ -43,6 +43,8 @@ pub data Model {
   handlers: Map<(ProcessId?, Role), OutsideHandler?> = Map(),
   // Each process whose debugger is silent, and its server.
   silent: Set<(ProcessId, ThreadId)> = Set(),
+  // The requests that each process has sent since its debugger's last sign of life.
+  since_last_sign: Map<ProcessId, List<Request>> = Map(),
 }
 
 pub fn Model.add_process(edit self, process: ProcessId) {
@@ -76,7 +78,12 @@ pub fn Model.set_handler(edit self, process: ProcessId, role: Role, handler: Out
   if role is not :system_handler { @check_process(process) }
   owner: ProcessId? = if role is :system_handler { none } else { process }
   @handlers[(owner, role)] = handler
-  if role is :debugger { @silent.retain(((other, _)) => other != process) }
+  if role is :debugger { @note_sign_of_life(process) }
+}
+
+fn Model.note_sign_of_life(edit self, process: ProcessId) {
+  @silent.retain(((other, _)) => other != process)
+  @since_last_sign[process] = []
 }
 
 fn Model.kill(edit self, process: ProcessId) { @live.retain(other => other != process) }
@@ -186,8 +193,9 @@ pub fn Model.reply(edit self, request: Request, answer: Answer, now: Duration) {
   }
 
   @threads[request.thread].top().hear(:answered(answer))
-  if request.role is :debugger {
-    _ = @silent.swap_remove((@threads[request.thread].process, request.server))
+  process = @threads[request.thread].process
+  if request.role is :debugger and @handlers[(process, :debugger)]?.server == request.server {
+    @note_sign_of_life(process)
   }
 }
 
@@ -196,6 +204,10 @@ pub fn Model.step(edit self, id: ThreadId, now: Duration) -> Step {
   loop {
     step = @try_step(id, now) else continue
     @threads[id].has_record = step is :decided(_)
+    if step is :send(request) {
+      @since_last_sign.get_or_insert(@threads[id].process, []).push(request)
+    }
+
     return step
   }
 }
@@ -219,8 +231,8 @@ fn Model.try_step(edit self, id: ThreadId, now: Duration) -> Step? {
       is_alive = before.is_alive(request.server)
       if is_alive and now < request.deadline { return :wait(request.deadline) }
       thread.top().hear(if is_alive { :timed_out } else { :died })
-      debugger = before.handlers.get((thread.process, :debugger)) else none
-      if is_alive and request.role is :debugger and debugger?.server == request.server {
+      is_unheard_since = before.since_last_sign[thread.process].has(request)
+      if is_alive and request.role is :debugger and is_unheard_since {
         @silent.add((thread.process, request.server))
       }
 

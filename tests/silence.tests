@@ -1,3 +1,4 @@
+import random
 import ../faults {
   Answer, Fault, Kernel, OutsideHandler, ProcessId, Request, Step, ThreadId, Watchdog,
 }
@@ -310,4 +311,46 @@ test "a fault that passes over a silent debugger counts against a watchdog" {
   scene.kernel.enter_watchdog(scene.a, handler(2), Watchdog { limit: 1s, allowance: 0 }, 200ms)
   scene.kernel.enter(scene.a, handler(3))
   expect scene.raise(scene.a, 200ms) == :call_handler(handler(2), crash)
+}
+
+// Time often stands still between the calls, so only their order tells what came after a request.
+test "a debugger is passed over just when it has let a request lapse with no sign of life since" (
+  seed: u64,
+) {
+  var rng = random.new(seed), scene = Scene.new(), now = 0ms
+  threads = [scene.a, scene.b, add_thread(edit scene.kernel, scene.process)]
+  var awaited = Map<ThreadId, Request>(), since_last_sign = List<Request>(), has_lapsed = false
+  for _ in 0..200 {
+    thread = threads[rng.below(3)]
+    var is_sign_of_life = false
+    if rng.chance(0.3) { now += 100ms }
+    if rng.chance(0.1) {
+      scene.kernel.set_debugger(scene.process, scene.debugger)
+      is_sign_of_life = true
+    } else if awaited.swap_remove(thread) is some(request) {
+      if now < request.deadline {
+        scene.kernel.reply(request, :resume, now)
+        _ = scene.resume(thread, now)
+        is_sign_of_life = true
+      } else {
+        if rng.chance(0.5) {
+          expect scene.kernel.reply(request, :resume, now) fails :not_awaited
+        }
+
+        expect scene.resume_in_frame(thread, now).contains("debugger timed out")
+        if since_last_sign.has(request) { has_lapsed = true }
+      }
+    } else if has_lapsed {
+      expect scene.fault_without_waiting(thread, now).contains("debugger was silent")
+    } else {
+      request = sent(scene.raise(thread, now))
+      awaited[thread] = request
+      since_last_sign.push(request)
+    }
+
+    if is_sign_of_life {
+      since_last_sign.clear()
+      has_lapsed = false
+    }
+  }
 }
