@@ -1,11 +1,7 @@
 # Notes
 
 ## Open questions about the spec
-- **Should a late reply end a debugger's silence?** It doesn't. The ticket "Don't wait twice for a hung
-  debugger" says that a reply to any of its requests does, but rule 4 says that a late reply changes
-  nothing, and the ticket doesn't lift that. So only a reply that's taken ends the silence. The cost is
-  that a debugger that wakes up after all its deadlines isn't asked until it's set again. The
-  alternative is an exception to rule 4, and to "a refused call changes nothing".
+None.
 
 ## Rules that must always hold
 1. No frame is unwound until a handler has accepted the fault.
@@ -24,6 +20,7 @@
 10. A silent debugger is sent no new request for that process, and a debugger that hasn't timed out is
     never passed over as silent.
 11. A record never says that a debugger timed out unless it was sent that fault.
+12. A debugger that has shown a sign of life since a request was sent is never silenced by that request.
 
 ## Other rules
 - A fault inside a handler goes to the debugger, the frames that the handler itself entered, the frames
@@ -57,13 +54,14 @@
   fault that they hadn't reported still yields a record. A process outlives its last thread.
 
 ### Silent debuggers
-- A process's debugger becomes silent when a step records it as `timed out`, if that request's server
-  is the process's debugger at that step, even if it has been set again since the request was sent.
+- A *sign of life* is setting the process's debugger, even to the same server, or `reply` taking any
+  answer to a request that its debugger's server was sent as this process's debugger. A reply that's
+  refused, such as a late one, is none.
+- A process's debugger becomes silent when a step records it as `timed out`, if there has been no sign
+  of life since that request was sent, going by the order of calls. It's `timed out` either way.
 - While it's silent, a fault on any of that process's threads goes on as if it had passed, so it counts
   against watchdogs. That's recorded as `silent`, unless it's `own_fault` or `died`.
-- The silence ends when `reply` takes any answer to a request that this server was sent as this
-  process's debugger, or when the process's debugger is set, even to the same server. A reply that's
-  refused doesn't end it, and nor does time. It can fall silent again.
+- A sign of life ends the silence, and time doesn't. It can fall silent again.
 - The same server's other roles, and other processes, have no part in it. It's asked for those as ever,
   and its timeouts and replies there neither start nor end this silence.
 

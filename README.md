@@ -85,16 +85,20 @@ until it says `:process_ended`, to get the records of the faults that they were 
 
 ## A debugger that hangs
 
-Once a step records a process's debugger as `timed out`, it's *silent*. Later faults on any of that
-process's threads pass it over with no request and no wait, and their records say
-`debugger was silent`. Requests that it has already been sent stand until their own deadlines.
+Once a step records a process's debugger as `timed out`, it's *silent*, unless it has shown a sign of
+life since that request was sent. Later faults on any of that process's threads pass it over with no
+request and no wait, and their records say `debugger was silent`. Requests that it has already been
+sent stand until their own deadlines.
 
-**It's asked again** after either of these, and never just because time has passed:
+**It's asked again** after a *sign of life*, and never just because time has passed. There are two:
 - You call `set_debugger` for that process, even with the same server.
 - It replies in time to another request that it was sent as that process's debugger.
 
-A late reply is refused and changes nothing. So a debugger that wakes up after all its deadlines has
-to be set again.
+So a debugger that's only busy, and misses one request while it answers others, is still asked. "Since"
+goes by the order of your calls, even if they all pass the same time.
+
+A late reply is refused, changes nothing and is no sign of life. So a debugger that wakes up after all
+its deadlines has to be set again.
 
 The same server is asked as before in its other roles, and for other processes. Process and system
 handlers never become silent, since they may be all that keeps a process alive.

@@ -60,13 +60,19 @@ type Process {
   has_ended: Bool = false,
   debugger: OutsideHandler? = none,
   is_debugger_silent: Bool = false,  // It has timed out, and isn't asked until it's back.
+  last_sign_of_life: Size = 0,  // The kernel's `request_count` at its debugger's last sign of life.
   handler: OutsideHandler? = none,
 }
 
-// Notes whether a server that was asked in this role is silent. Only the debugger ever is, and only
-// by what it does as the debugger.
-fn Process.note_silence(edit self, role: Role, server: ThreadId, is_silent: Bool) {
-  if role is :debugger and @debugger?.server == some(server) { @is_debugger_silent = is_silent }
+// Whether a server that was asked in this role was asked as the debugger, and still is that.
+fn Process.is_debugged_by(self, role: Role, server: ThreadId) -> Bool {
+  role is :debugger and @debugger?.server == some(server)
+}
+
+// Ends the debugger's silence. None of the requests that have been sent so far can start another.
+fn Process.note_sign_of_life(edit self, request_count: Size) {
+  @is_debugger_silent = false
+  @last_sign_of_life = request_count
 }
 
 pub type Kernel {
@@ -74,6 +80,9 @@ pub type Kernel {
   processes: IdMap<Process>,
   threads: IdMap<Thread>,
   system_handler: OutsideHandler? = none,
+
+  // Requests to debuggers are numbered from 1, since their times can't say which call came first.
+  request_count: Size = 0,
 }
   claim every thread in @threads.values { thread.max_nesting() == @max_nesting }
 
@@ -246,17 +255,18 @@ pub fn Kernel.is_thread_alive(self, thread: ThreadId) -> Bool {
 }
 
 // Each of these three sets a handler, or removes it if given none. A request that has already been
-// sent stays with the handler that it was sent to. Setting the debugger ends its silence, even if
-// it's the same one.
+// sent stays with the handler that it was sent to. Setting the debugger is a sign of life, even if
+// it's the same one: it ends a silence, and no earlier request can start one.
 
 pub fn Kernel.set_debugger(edit self, process: ProcessId, handler: OutsideHandler?) fails Refusal {
   claim succeeds == (old self).is_process_alive(process)
   claim if succeeds { @has_set(old self, process, :debugger, handler) }
   claim if succeeds { @has_ended_silence(old self, process) }
 
+  request_count = @request_count
   edit found = @live_process(process)
   found.debugger = handler
-  found.is_debugger_silent = false
+  found.note_sign_of_life(request_count)
 }
 
 pub fn Kernel.set_process_handler(edit self, process: ProcessId, handler: OutsideHandler?)
@@ -479,7 +489,7 @@ pub fn Kernel.finish_cleanup(edit self, thread: ThreadId) fails Refusal {
 }
 
 // An outside handler answers. It's refused from the deadline on, and if the server has ended,
-// whether or not `step` has noticed yet. A debugger's reply that's taken ends its silence.
+// whether or not `step` has noticed yet. A debugger's reply that's taken is a sign of life.
 pub fn Kernel.reply(edit self, request: Request, answer: Answer, now: Duration) fails Refusal {
   spec history = (old self).history(request.thread)
 
@@ -526,7 +536,8 @@ pub fn Kernel.reply(edit self, request: Request, answer: Answer, now: Duration) 
   if now >= request.deadline or not @is_thread_alive(request.server) { fail :not_awaited }
   process = @threads.at(request.thread.id).process
   @threads.at(request.thread.id).reply(request, answer)
-  @processes.at(process.id).note_silence(request.role, request.server, false)
+  edit found = @processes.at(process.id)
+  if found.is_debugged_by(request.role, request.server) { found.note_sign_of_life(@request_count) }
 }
 
 // Moves the thread's dispatch on, and says what to do next. `now` is the time since any fixed
@@ -792,11 +803,21 @@ fn Kernel.offer(
   is_server_alive = handler is some(found) and @is_thread_alive(found.server)
   is_silent = role is :debugger and @processes.at(process.id).is_debugger_silent
   step = @threads.at(thread.id).offer(thread, role, handler, is_server_alive, is_silent, now)
+  if role is :debugger and step is not none {
+    @request_count = next_request_number(@request_count)
+    @threads.at(thread.id).number_request(@request_count)
+  }
+
   proof same_line_same_skip((old self).state(thread), @state(thread))
   prove @has_same_chain(old self, thread)
   prove @searches_rightly(old self, thread, now, step) by { cases role }
   prove @keeps_line(old self, thread, step)
   step
+}
+
+// It's a function of its own so that `step` can name it among its few panics.
+fn next_request_number(count: Size) -> Size {
+  Size.of(count + 1) else panic("a kernel sends debuggers at most 2^56 requests")
 }
 
 fn Kernel.check_wait(
@@ -815,8 +836,10 @@ fn Kernel.check_wait(
   is_server_alive = @is_thread_alive(wait.server)
   step = @threads.at(thread.id).check_wait(wait, is_server_alive, now)
   has_timed_out = step is none and is_server_alive
-  if has_timed_out {
-    @processes.at(process.id).note_silence(wait.role, wait.server, true)
+  edit found = @processes.at(process.id)
+  is_unheard_since = found.last_sign_of_life < @threads.at(thread.id).last_request
+  if has_timed_out and is_unheard_since and found.is_debugged_by(wait.role, wait.server) {
+    found.is_debugger_silent = true
   }
 
   proof same_line_same_skip((old self).state(thread), @state(thread))

@@ -182,10 +182,25 @@ test "a debugger isn't silent for the timeout of the one that it replaced" {
   expect request.role == :debugger and request.server == other.server
 }
 
-test "a debugger that's set again during the wait still falls silent" {
+test "a debugger that's set again during the wait doesn't fall silent" {
   var scene = Scene.new()
   _ = scene.start_hang()
   scene.kernel.set_debugger(scene.process, scene.debugger)
+  scene.end_hang()
+  expect sent(scene.raise(scene.a, 200ms)).role == :debugger
+}
+
+test "a reply in another role, or for another process, doesn't keep a debugger from falling silent" {
+  var scene = Scene.new()
+  scene.kernel.set_process_handler(scene.process, scene.debugger)
+  scene.kernel.reply(sent(scene.raise(scene.b, 0ms)), :pass, 0ms)
+  _ = scene.start_hang()
+
+  _ = scene.kernel.step(scene.b, 0ms)
+  scene.kernel.answer(scene.b, :pass)
+  scene.kernel.reply(sent(scene.kernel.step(scene.b, 0ms)), :resume, 10ms)
+  neighbor = scene.add_neighbor()
+  scene.kernel.reply(sent(scene.raise(neighbor, 10ms)), :resume, 10ms)
   scene.end_hang()
   scene.expect_silence(200ms)
 }
