@@ -1,4 +1,4 @@
-import ../faults { Fault, Landing, NestingLimit, OutsideHandler, Step }
+import ../faults { Fault, Landing, NestingLimit, OutsideHandler, Role, Step, Timeout }
 import ./helpers { Rig, both, cleanup, handler, sent }
 
 const crash = Fault { cause: :bad_access, address: 5 }
@@ -14,6 +14,11 @@ fn speaking(max_nesting: NestingLimit = 4) -> Rig {
 fn Rig.step_at(edit self, now: Duration) -> Step {
   @now = now
   @step()
+}
+
+fn Rig.debug(edit self, timeout: Timeout) {
+  server = @kernel.add_thread(@kernel.add_process())
+  @kernel.set_debugger(@process, OutsideHandler { server, timeout })
 }
 
 fn overdue(id: u64) -> Fault { Fault { cause: :overdue, address: id } }
@@ -177,8 +182,7 @@ test "a hung cleanup is superseded, and the next has the whole limit" {
 
 test "a debugger can give more time, and the faults that it takes aren't counted" {
   var rig = speaking()
-  server = rig.kernel.add_thread(rig.kernel.add_process())
-  rig.kernel.set_debugger(rig.process, OutsideHandler { server, timeout: 500ms })
+  rig.debug(500ms)
   for _ in 0..3 {
     expect rig.reply(sent(rig.raise(crash)), :resume) == :decided(:resumed)
     expect rig.step() == :resume
@@ -191,6 +195,62 @@ test "a debugger can give more time, and the faults that it takes aren't counted
   expect rig.record() == "fault 4, overdue at 0x1: debugger resumed; resumed"
   expect rig.step() == :resume and rig.deadline() == 400ms
   expect rig.reply(sent(rig.raise(crash)), :pass) == :call_handler(both(2), crash)
+}
+
+test "a breakpoint costs a voice none of its time" {
+  var rig = speaking()
+  rig.debug(5000ms)
+  rig.now = 1ms
+  request = sent(rig.raise(crash))
+  rig.now = 3000ms
+  expect rig.reply(request, :resume) == :decided(:resumed) and rig.step() == :resume
+  expect rig.deadline() == 3099ms and rig.step_at(3098ms) == :run
+  request_for_overdue = sent(rig.step_at(3099ms))
+  expect request_for_overdue.role == :debugger and request_for_overdue.fault == overdue(1)
+}
+
+test "a hung debugger costs a voice's handler none of its time" {
+  var rig = speaking()
+  rig.debug(200ms)
+  rig.now = 1ms
+  _ = sent(rig.raise(crash))
+  expect rig.step_at(201ms) == :call_handler(both(2), crash)
+  expect rig.deadline() == 300ms and rig.step() == :run
+}
+
+test "waiting for a process or system handler counts against a voice" {
+  var rig = speaking()
+  _ = rig.attach(each(Role.process_handler, :system_handler))
+  rig.now = 1ms
+  _ = rig.raise(crash)
+  _ = rig.answer(:pass)
+  request = sent(rig.answer(:pass))
+  rig.now = 150ms
+  expect rig.reply(request, :resume) == :decided(:resumed) and rig.step() == :resume
+  expect rig.deadline() == 100ms
+}
+
+test "another thread's wait for the debugger counts against a voice" {
+  var rig = speaking()
+  rig.debug(200ms)
+  other = rig.kernel.add_thread(rig.process)
+  rig.kernel.raise(other, crash)
+  rig.kernel.reply(sent(rig.kernel.step(other, 1ms)), :resume, 150ms)
+  expect rig.kernel.step(other, 150ms) == :decided(:resumed) and rig.deadline() == 100ms
+}
+
+test "a wait for the debugger ends at the step after its reply, and moves a watchdog that's off duty" {
+  var rig = speaking()
+  rig.watch(handler(3), 30ms, 9)
+  expect rig.raise(crash) == :call_handler(handler(3), crash)
+  rig.debug(200ms)
+  request = sent(rig.raise(crash))
+  expect rig.step_at(10ms) == :wait(200ms)
+  rig.kernel.reply(request, :resume, 20ms)
+  expect rig.step_at(500ms) == :decided(:resumed)
+  expect rig.step_at(510ms) == :resume and rig.deadline() == 600ms
+  expect rig.answer(:resume) == :decided(:resumed) and rig.step() == :resume
+  expect rig.deadline() == 530ms
 }
 
 test "resuming renews only the late watchdog, and of two that are late the outer one is called" {
