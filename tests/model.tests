@@ -32,7 +32,8 @@ type ModelThread {
   entered: Size = 0,
   raised: Size = 0,
   has_ended: Bool = false,
-  has_record: Bool = false,  // Whether its last step said `:decided`.
+  has_record: Bool = false,         // Whether its last step said `:decided`.
+  waiting_since: Duration? = none,  // For its debugger.
 }
 
 pub data Model {
@@ -201,15 +202,32 @@ pub fn Model.reply(edit self, request: Request, answer: Answer, now: Duration) {
 
 pub fn Model.step(edit self, id: ThreadId, now: Duration) -> Step {
   @check_known(id)
+  if @threads[id].waiting_since is some(since) and not @is_still_waiting(id, now) {
+    @threads[id].end_wait(now - since)
+  }
+
   loop {
     step = @try_step(id, now) else continue
     @threads[id].has_record = step is :decided(_)
     if step is :send(request) {
       @since_last_sign.get_or_insert(@threads[id].process, []).push(request)
+      if request.role is :debugger { @threads[id].waiting_since = now }
     }
 
     return step
   }
+}
+
+fn Model.is_still_waiting(self, id: ThreadId, now: Duration) -> Bool {
+  @is_alive(id)
+    and @threads[id].top().doing is :waiting(request)
+    and @is_alive(request.server)
+    and now < request.deadline
+}
+
+fn ModelThread.end_wait(edit self, length: Duration) {
+  @waiting_since = none
+  for entered in @watchdogs.keys() { @watchdogs[entered].deadline += length }
 }
 
 // Makes one small move, and returns the step if the caller has a part in it.

@@ -1,0 +1,101 @@
+// Random voices under the reader's watchdog, timed by a bystander who owes nothing to the model.
+
+import random
+import ../faults { Answer, Frame, ProcessId, Request, Step }
+import ./helpers { Rig, crash, handler }
+
+const reader = Frame { id: 1, has_handler: true }
+const limit = 100ms
+
+// What a step said, and how long the thread then had until its next deadline.
+data Sighting { step: Step, time_left: Duration? }
+
+data Play {
+  rig: Rig,
+  voice: random.Rng,
+  delays: random.Rng?,  // None if the debugger answers at once.
+  debugger: ProcessId,
+  nests_watchdogs: Bool,
+  sightings: List<Sighting> = [],
+}
+
+fn play(seed: u64, is_debugger_slow: Bool, nests_watchdogs: Bool) -> List<Sighting> {
+  var rig = Rig([], 9)
+  rig.watch(reader, limit, 30)
+  debugger = rig.attach(:debugger)
+  delays: random.Rng? = if is_debugger_slow { random.new(~seed) } else { none }
+  var run = Play { rig, voice: random.new(seed), delays, debugger, nests_watchdogs }
+  for _ in 0..400 {
+    match run.step() {
+      :decided(:unhandled | :too_deep) => break
+      :land(landing) if landing.frame == reader => break
+      :decided(_) | :cleanup_superseded => {}
+      :call_handler(frame, _) if frame == reader =>
+        run.rig.kernel.answer(run.rig.thread, if run.voice.chance(0.9) { :resume } else { :accept })
+      else => run.run_voice()
+    }
+  }
+
+  run.sightings
+}
+
+// Steps the thread, and sees it through any wait for the debugger.
+fn Play.step(edit self) -> Step {
+  var step = @rig.step()
+  if step is :send(request) {
+    @end_wait(request, if @voice.chance(0.3) { :resume } else { :pass })
+    step = @rig.step()
+  }
+
+  @sightings.push(Sighting {
+    step,
+    time_left: @rig.deadline().map(deadline => deadline - @rig.now),
+  })
+
+  step
+}
+
+// A slow debugger may time out or die in place of passing, and its thread is woken late.
+fn Play.end_wait(edit self, request: Request, answer: Answer) {
+  edit delays = @delays else return @rig.kernel.reply(request, answer, @rig.now)
+  @rig.now += 1ms * delays.below(1000)
+  if delays.chance(0.5) { expect @rig.step() == :wait(request.deadline) }
+  match if answer is :pass { delays.below(3) } else { 0 } {
+    0 => @rig.kernel.reply(request, answer, @rig.now)
+    1 => @rig.now = request.deadline
+    else => @rig.kernel.remove_process(@debugger)
+  }
+
+  @rig.now += 1ms * delays.below(1000)
+  @debugger = @rig.attach(:debugger)
+}
+
+// The voice's code runs for a while, and then calls, faults, returns or is interrupted.
+fn Play.run_voice(edit self) {
+  @rig.now += 5ms * @voice.below(5)
+  match @voice.below(10) {
+    0..=3 =>
+      @rig.enter(Frame { id: 2, has_handler: @voice.chance(0.5), has_cleanup: @voice.chance(0.7) })
+    4 => if @nests_watchdogs { @rig.watch(handler(3), 5ms * (1 + @voice.below(40)), 9) }
+    5 => @rig.kernel.raise(@rig.thread, crash)
+    6 => {}
+    else => @return_once()
+  }
+}
+
+// Leaves a frame, or else ends the handler or cleanup that has none left. The reader's frame stays.
+fn Play.return_once(edit self) {
+  edit kernel = @rig.kernel
+  thread = @rig.thread
+  answer = Answer.all[@voice.below(3)]
+  kernel.answer(thread, answer) catch _ {
+    kernel.finish_cleanup(thread) catch _ {
+      if kernel.frames(thread).size > 1 { _ = kernel.leave(thread) }
+    }
+  }
+}
+
+test "a voice fares just the same, however long its debugger takes" (seed: u64) {
+  nests_watchdogs = each(false, true)
+  expect play(seed, true, nests_watchdogs) == play(seed, false, nests_watchdogs)
+}
