@@ -21,6 +21,7 @@ None.
     never passed over as silent.
 11. A record never says that a debugger timed out unless it was sent that fault.
 12. A debugger that has shown a sign of life since a request was sent is never silenced by that request.
+13. Waiting for its debugger never makes a thread overdue.
 
 ## Other rules
 - A fault inside a handler goes to the debugger, the frames that the handler itself entered, the frames
@@ -73,8 +74,11 @@ None.
   `overdue` fault for the outermost that's late. Nothing else notices a deadline. That fault is nested
   like any other, so it can be too deep. One that the caller raises is never a watchdog's.
 - A deadline becomes the step's time plus the limit when a step resumes from that watchdog's overdue
-  fault, whoever answered, or calls for a cleanup in an unwind that the watchdog accepted. Time off
-  duty, or waiting for an outside handler, counts like any other.
+  fault, whoever answered, or calls for a cleanup in an unwind that the watchdog accepted.
+- A wait for the debugger runs from the step that sends the request to the thread's next step that
+  doesn't say `:wait`, whether the debugger replied, timed out or died. That step moves the deadline of
+  each of the thread's watchdogs, on duty or not, later by the wait's length. Time off duty, a wait for
+  a process or system handler, and another thread's wait all count like any other time.
 - A fault that the debugger doesn't take counts once against every watchdog on duty, at the step where
   its search reaches the frames. A watchdog is spent once its count exceeds its allowance, and counts
   never go down.

@@ -120,6 +120,10 @@ debugger has had its turn:
 If its handler accepts, the voice is cleaned up, and each cleanup gets the whole time limit. Resuming
 an overdue fault gives the voice the whole limit again, but no more faults.
 
+**Waiting for the debugger costs the voice nothing.** Each of the thread's deadlines moves later by the
+time from the `:send` to its next step that doesn't say `:wait`. Waiting for a process or system
+handler does count.
+
 Only a step notices a deadline. So whenever you let a thread run, even after `:resume`, `:land` or a
 call for a handler or a cleanup, set a timer for `next_deadline`, and step the thread when it's due.
 That time may have passed already. Ask again after the thread enters or leaves a watchdog.

@@ -75,6 +75,7 @@ pub type Thread {
   pub readonly process: ProcessId,
   pub readonly stack: Stack,
   pub readonly watchdogs: Watchdogs = Watchdogs {},
+  pub readonly clock: ThreadClock = ThreadClock {},
   reserved: List<Dispatch>,
   pub readonly nesting: Size = 0,
   fault_count: Size = 0,
@@ -187,11 +188,11 @@ pub fn Thread.enter_watchdog(edit self, frame: Frame, watchdog: Watchdog, now: D
 
   if not frame.has_handler { fail :no_handler }
   @enter(frame)
-  @watchdogs.add(@stack.height(), watchdog, now)
+  @watchdogs.add(@stack.height(), watchdog, @clock.read(now))
 }
 
 pub fn Thread.next_deadline(self) -> Duration? {
-  if @is_running() { @watchdogs.earliest_deadline(@reserved[..@nesting]) } else { none }
+  if @is_running() { @watchdogs.earliest_deadline(@reserved[..@nesting], @clock) } else { none }
 }
 
 pub fn Thread.leave(edit self) -> Frame fails Refusal {
@@ -218,7 +219,7 @@ pub fn Thread.raise_if_overdue(edit self, now: Duration) {
   )
 
   if not @is_running() { return }
-  height = @watchdogs.outermost_late(@reserved[..@nesting], now)
+  height = @watchdogs.outermost_late(@reserved[..@nesting], @clock, now)
   if height == 0 { return }
   @start_dispatch(Fault { cause: :overdue, address: @stack.slots[height - 1].frame.id }, height)
 }
@@ -309,6 +310,7 @@ pub fn Thread.offer(
     return none
   }
 
+  if role is :debugger { @clock.stop(now) }
   wait = Wait { role, server, deadline: now + timeout }
   top.turns[Int(role)] = Turn { server, reply: :interrupted }
   top.phase = :waiting(wait)
@@ -383,13 +385,15 @@ pub fn Thread.step(edit self, now: Duration) -> Step? {
     return if @life is :unwound { :thread_ended } else { :run }
   }
 
+  // However a wait for the debugger ends, its thread's next move is made here.
+  @clock.start(now)
   match @top().phase {
     :offering(_) | :waiting(_) => none
     :in_handler | :in_cleanup => :run
     :searching => @ask_next_frame()
     :decided(outcome) => @report(outcome)
     :reported(:resumed) => {
-      @watchdogs.renew(@top().overdue_for, now)
+      @watchdogs.renew(@top().overdue_for, @clock.read(now))
       @stack.rewind_chain(@top().first)
       @nesting -= 1
       :resume
@@ -523,7 +527,7 @@ fn Thread.unwind(edit self, now: Duration) -> Step? {
   @reserved[level].base = @stack.height()
   @reserved[level].phase = :unwinding
   if cleanup is some(frame) {
-    @watchdogs.renew(keep, now)
+    @watchdogs.renew(keep, @clock.read(now))
     @reserved[level].phase = :in_cleanup
     return :call_cleanup(frame)
   }

@@ -4,8 +4,23 @@
 
 part of thread
 
-// The watchdog that's on the frame at `height`. Any fault that finds it with no `faults_left` is
-// beyond its allowance.
+// A thread's watchdogs keep time by a clock of its own, which stands still while it waits for its
+// debugger. So a wait moves all their deadlines at once.
+pub data ThreadClock { behind: Duration = 0s, stopped_at: Duration? = none }
+
+fn ThreadClock.read(self, now: Duration) -> Duration { now - @behind }
+
+// The caller's time at which the clock will have this reading, unless it's stopped first.
+fn ThreadClock.time_of(self, reading: Duration) -> Duration { reading + @behind }
+
+fn ThreadClock.stop(edit self, now: Duration) { @stopped_at = now }
+
+fn ThreadClock.start(edit self, now: Duration) {
+  if @stopped_at.take() is some(since) { @behind += now - since }
+}
+
+// The watchdog that's on the frame at `height`. Its deadline is by its thread's clock. Any fault
+// that finds it with no `faults_left` is beyond its allowance.
 pub data Watch { height: Size, limit: Timeout, deadline: Duration, faults_left: Allowance }
 
 // The outermost is first. A method that takes `faults` is given those that are being dispatched.
@@ -17,11 +32,11 @@ pub type Watchdogs { pub readonly watches: List<Watch> = [] }
 
 pub fn Watchdogs.is_empty(self) -> Bool { @watches.is_empty() }
 
-fn Watchdogs.add(edit self, height: Size, watchdog: Watchdog, now: Duration) {
+fn Watchdogs.add(edit self, height: Size, watchdog: Watchdog, reading: Duration) {
   proved require height > 0 and every watch in @watches { watch.height < height }
 
   Watchdog { limit, allowance } = watchdog
-  @watches.push(Watch { height, limit, deadline: now + limit, faults_left: allowance })
+  @watches.push(Watch { height, limit, deadline: reading + limit, faults_left: allowance })
 }
 
 fn Watchdogs.drop_above(edit self, height: Size) {
@@ -33,20 +48,20 @@ fn Watchdogs.drop_above(edit self, height: Size) {
 }
 
 // Gives the watchdog at this height its whole limit again, if there is one.
-fn Watchdogs.renew(edit self, height: Size, now: Duration) {
+fn Watchdogs.renew(edit self, height: Size, reading: Duration) {
   claim @watches.size == old @watches.size
   claim every index, was in old @watches {
-    @watches[index] == was.renewed_if(was.height == height, now)
+    @watches[index] == was.renewed_if(was.height == height, reading)
   }
 
   if @is_empty() { return }
   index = @watches.partition_point(watch => watch.height < height)
   if index < @watches.size and @watches[index].height == height {
-    @watches[index].deadline = now + @watches[index].limit
+    @watches[index].deadline = reading + @watches[index].limit
   }
 }
 
-fn Watchdogs.earliest_deadline(self, faults: [Dispatch]) -> Duration? {
+fn Watchdogs.earliest_deadline(self, faults: [Dispatch], clock: ThreadClock) -> Duration? {
   proved require are_nested(faults)
 
   claim is_earliest(@watches, result, watch => is_clear_of(faults, watch.height))
@@ -54,7 +69,8 @@ fn Watchdogs.earliest_deadline(self, faults: [Dispatch]) -> Duration? {
   var sweep = Sweep.new(faults), earliest: Duration? = none
   for watch in reverse @watches {
     if sweep.is_on_duty(faults, watch.height) {
-      earliest = min(watch.deadline, earliest else watch.deadline)
+      deadline = clock.time_of(watch.deadline)
+      earliest = min(deadline, earliest else deadline)
     }
   }
 
@@ -62,7 +78,7 @@ fn Watchdogs.earliest_deadline(self, faults: [Dispatch]) -> Duration? {
 }
 
 // Returns the height of the outermost watchdog on duty whose deadline has come, or 0.
-fn Watchdogs.outermost_late(self, faults: [Dispatch], now: Duration) -> Size {
+fn Watchdogs.outermost_late(self, faults: [Dispatch], clock: ThreadClock, now: Duration) -> Size {
   proved require are_nested(faults)
 
   claim is_outermost(
@@ -73,7 +89,9 @@ fn Watchdogs.outermost_late(self, faults: [Dispatch], now: Duration) -> Size {
 
   var sweep = Sweep.new(faults), late: Size = 0
   for watch in reverse @watches {
-    if sweep.is_on_duty(faults, watch.height) and now >= watch.deadline { late = watch.height }
+    if sweep.is_on_duty(faults, watch.height) and now >= clock.time_of(watch.deadline) {
+      late = watch.height
+    }
   }
 
   late
