@@ -21,7 +21,8 @@ type ModelFault {
   overdue_for: Entered? = none,
   last_asked: Entered? = none,
   target: Entered? = none,
-  own_frames: List<Entered> = [],  // Those that its running handler or cleanup has entered.
+  cleanup_called_at: Duration = 0s,  // Later by any waits for the debugger since.
+  own_frames: List<Entered> = [],    // Those that its running handler or cleanup has entered.
 }
 
 type ModelThread {
@@ -131,7 +132,19 @@ pub fn Model.next_deadline(self, id: ThreadId) -> Duration? {
   @check_known(id)
   @check_running(id) catch _ { return none }
   thread = @threads[id]
-  thread.watchdogs_in(thread.line()).map(entered => thread.watchdogs[entered].deadline).min()
+  thread.watchdogs_in(thread.line()).map(entered => thread.late_from(entered)).min()
+}
+
+fn ModelThread.late_from(self, entered: Entered) -> Duration {
+  found = @watchdogs[entered]
+  var time = found.deadline
+  for fault in @faults {
+    if fault.doing is :in_cleanup {
+      time = max(time, fault.cleanup_called_at + found.watchdog.limit)
+    }
+  }
+
+  time
 }
 
 pub fn Model.leave(edit self, id: ThreadId) -> Frame {
@@ -228,6 +241,7 @@ fn Model.is_still_waiting(self, id: ThreadId, now: Duration) -> Bool {
 fn ModelThread.end_wait(edit self, length: Duration) {
   @waiting_since = none
   for entered in @watchdogs.keys() { @watchdogs[entered].deadline += length }
+  for edit fault in @faults { fault.cleanup_called_at += length }
 }
 
 // Makes one small move, and returns the step if the caller has a part in it.
@@ -268,7 +282,7 @@ fn Model.try_step(edit self, id: ThreadId, now: Duration) -> Step? {
 fn Model.run_unless_late(edit self, id: ThreadId, now: Duration) -> Step? {
   thread = copy @threads[id]
   on_duty = thread.watchdogs_in(thread.line())
-  late = on_duty.last_where(entered => now >= thread.watchdogs[entered].deadline) else return :run
+  late = on_duty.last_where(entered => now >= thread.late_from(entered)) else return :run
   @raise(id, Fault { cause: :overdue, address: late.frame.id })
   @threads[id].top().overdue_for = late
   none
@@ -369,6 +383,7 @@ fn ModelThread.act(edit self, now: Duration) -> Step? {
   if @frames_of(outer).pop()?.frame is some(frame) {
     if not frame.has_cleanup { return none }
     @top().doing = :in_cleanup
+    @top().cleanup_called_at = now
     @renew(target, now)
     return :call_cleanup(frame)
   }

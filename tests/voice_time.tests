@@ -1,14 +1,19 @@
 // Random voices under the reader's watchdog, timed by a bystander who owes nothing to the model.
 
 import random
-import ../faults { Answer, Frame, ProcessId, Request, Step }
+import ../faults { Answer, Fault, Frame, ProcessId, Request, Step }
 import ./helpers { Rig, crash, handler }
 
 const reader = Frame { id: 1, has_handler: true }
 const limit = 100ms
+const overdue = Fault { cause: :overdue, address: 1 }
+
+// How long the thread has really run: since the reader last gave it time, and since each of its
+// running handlers and cleanups was called. A handler's is none.
+data Tally { voice: Duration = 0s, calls: List<Duration?> = [] }
 
 // What a step said, and how long the thread then had until its next deadline.
-data Sighting { step: Step, time_left: Duration? }
+data Sighting { step: Step, time_left: Duration?, tally: Tally }
 
 data Play {
   rig: Rig,
@@ -16,6 +21,7 @@ data Play {
   delays: random.Rng?,  // None if the debugger answers at once.
   debugger: ProcessId,
   nests_watchdogs: Bool,
+  tally: Tally = Tally {},
   sightings: List<Sighting> = [],
 }
 
@@ -31,7 +37,7 @@ fn play(seed: u64, is_debugger_slow: Bool, nests_watchdogs: Bool) -> List<Sighti
       :land(landing) if landing.frame == reader => break
       :decided(_) | :cleanup_superseded => {}
       :call_handler(frame, _) if frame == reader =>
-        run.rig.kernel.answer(run.rig.thread, if run.voice.chance(0.9) { :resume } else { :accept })
+        run.answer(if run.voice.chance(0.9) { :resume } else { :accept })
       else => run.run_voice()
     }
   }
@@ -47,11 +53,16 @@ fn Play.step(edit self) -> Step {
     step = @rig.step()
   }
 
-  @sightings.push(Sighting {
-    step,
-    time_left: @rig.deadline().map(deadline => deadline - @rig.now),
-  })
+  match step {
+    :call_handler(_, _) => @tally.calls.push(none)
+    :call_cleanup(_) => @tally.calls.push(0s)
+    :decided(:superseded) | :cleanup_superseded => _ = @tally.calls.pop()
+    :decided(:resumed) => if @rig.kernel.record(@rig.thread).fault == overdue { @tally.voice = 0s }
+    else => {}
+  }
 
+  time_left = @rig.deadline().map(deadline => deadline - @rig.now)
+  @sightings.push(Sighting { step, time_left, tally: @tally })
   step
 }
 
@@ -72,7 +83,13 @@ fn Play.end_wait(edit self, request: Request, answer: Answer) {
 
 // The voice's code runs for a while, and then calls, faults, returns or is interrupted.
 fn Play.run_voice(edit self) {
-  @rig.now += 5ms * @voice.below(5)
+  time = 5ms * @voice.below(5)
+  @rig.now += time
+  @tally = Tally {
+    voice: @tally.voice + time,
+    calls: @tally.calls.map(call => call.map(t => t + time)),
+  }
+
   match @voice.below(10) {
     0..=3 =>
       @rig.enter(Frame { id: 2, has_handler: @voice.chance(0.5), has_cleanup: @voice.chance(0.7) })
@@ -85,17 +102,43 @@ fn Play.run_voice(edit self) {
 
 // Leaves a frame, or else ends the handler or cleanup that has none left. The reader's frame stays.
 fn Play.return_once(edit self) {
-  edit kernel = @rig.kernel
-  thread = @rig.thread
-  answer = Answer.all[@voice.below(3)]
-  kernel.answer(thread, answer) catch _ {
-    kernel.finish_cleanup(thread) catch _ {
-      if kernel.frames(thread).size > 1 { _ = kernel.leave(thread) }
+  @answer(Answer.all[@voice.below(3)]) catch _ {
+    @finish_cleanup() catch _ {
+      if @rig.ids().size > 1 { _ = @rig.kernel.leave(@rig.thread) }
     }
   }
+}
+
+fn Play.answer(edit self, answer: Answer) {
+  @rig.kernel.answer(@rig.thread, answer)
+  _ = @tally.calls.pop()
+}
+
+fn Play.finish_cleanup(edit self) {
+  @rig.kernel.finish_cleanup(@rig.thread)
+  _ = @tally.calls.pop()
 }
 
 test "a voice fares just the same, however long its debugger takes" (seed: u64) {
   nests_watchdogs = each(false, true)
   expect play(seed, true, nests_watchdogs) == play(seed, false, nests_watchdogs)
+}
+
+test "each cleanup has the whole limit, and no other code gains by it" (seed: u64) {
+  for Sighting { step, time_left, tally } in play(seed, each(false, true), false) {
+    cleanups = tally.calls.filter_map(call => call)
+    if step == :call_handler(reader, overdue) { expect cleanups.all(time => time >= limit) }
+    left = time_left else continue
+    expect cleanups.all(time => time + left >= limit)
+    expect tally.voice + left == limit or cleanups.any(time => time + left == limit)
+  }
+}
+
+test "the voices get as far as running cleanups on extra time, one inside another" {
+  var sightings = List<Sighting>()
+  for seed in 0..40 { sightings.append(play(u64(seed), true, false)) }
+  expect sightings.any(sighting => {
+    Tally { voice, calls } = sighting.tally
+    sighting.step is :run and voice > limit and calls.count(call => call is not none) > 1
+  })
 }
