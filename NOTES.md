@@ -22,6 +22,8 @@ None.
 11. A record never says that a debugger timed out unless it was sent that fault.
 12. A debugger that has shown a sign of life since a request was sent is never silenced by that request.
 13. Waiting for its debugger never makes a thread overdue.
+14. A cleanup that a step calls for isn't overdue until it has had the whole limit, and the code after
+    it gains no time.
 
 ## Other rules
 - A fault inside a handler goes to the debugger, the frames that the handler itself entered, the frames
@@ -74,7 +76,11 @@ None.
   `overdue` fault for the outermost that's late. Nothing else notices a deadline. That fault is nested
   like any other, so it can be too deep. One that the caller raises is never a watchdog's.
 - A deadline becomes the step's time plus the limit when a step resumes from that watchdog's overdue
-  fault, whoever answered, or calls for a cleanup in an unwind that the watchdog accepted.
+  fault, whoever answered.
+- While a cleanup that a step called for is running, whoever accepted, each watchdog's deadline is at
+  least that step's time plus its limit, plus any waits for the debugger since. That covers the handlers
+  for the cleanup's own faults. Once it finishes or is cut short, each deadline is what it would
+  otherwise have been.
 - A wait for the debugger runs from the step that sends the request to the thread's next step that
   doesn't say `:wait`, whether the debugger replied, timed out or died. That step moves the deadline of
   each of the thread's watchdogs, on duty or not, later by the wait's length. Time off duty, a wait for

@@ -77,7 +77,8 @@ says `:decided(:superseded)` for a handler, or `:cleanup_superseded` for a clean
 innermost one that's running. Drop it, and don't call `answer` or `finish_cleanup` for it.
 
 A cleanup that `leave` returns is ordinary code to the dispatcher. Never call `finish_cleanup` for it.
-It doesn't count toward the nesting limit, and no `:cleanup_superseded` comes if it's cut short.
+It doesn't count toward the nesting limit or get extra time from a watchdog, and no
+`:cleanup_superseded` comes if it's cut short.
 
 Waking threads is your scheduler's job: after `:send` or `:wait`, step the thread again when the
 reply comes, when the server ends, or at the deadline. When a process ends, step each of its threads
@@ -117,8 +118,12 @@ debugger has had its turn:
 - An `overdue` fault, which `step` raises in place of saying `:run` at or after the deadline.
 - Every fault beyond its allowance. Those that the debugger takes aren't counted.
 
-If its handler accepts, the voice is cleaned up, and each cleanup gets the whole time limit. Resuming
-an overdue fault gives the voice the whole limit again, but no more faults.
+If its handler accepts, the voice is cleaned up. Resuming an overdue fault gives the voice the whole
+limit again, but no more faults.
+
+**Each cleanup that a step calls for gets the whole limit,** whoever accepted. That time is the
+cleanup's alone. Once it finishes or is cut short, each deadline is what it would otherwise have been,
+and may have passed. A cleanup on an ordinary return, which `leave` hands you, gets no extra time.
 
 **Waiting for the debugger costs the voice nothing.** Each of the thread's deadlines moves later by the
 time from the `:send` to its next step that doesn't say `:wait`. Waiting for a process or system
@@ -149,8 +154,9 @@ before it's asked. A voice's harmless faults count too, so if it needs more of t
   duty can stop those.
 - **A debugger** that keeps resuming, or accepts and so ends the thread. Nor does a deadline cut short
   the wait for any outside handler.
-- **A slow unwind.** A voice with many cleanups can take the whole limit for each. One that's cut short
-  isn't run again, so what it held may stay held.
+- **A slow unwind.** A voice with many cleanups can take the whole limit for each, even in an unwind
+  that it accepted itself, where the reader isn't asked until that's over. One that's cut short isn't
+  run again, so what it held may stay held.
 - **A scheduler that doesn't step the thread,** or lets the voice `leave` the reader's frame.
 
 ## What's proved

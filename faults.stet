@@ -17,8 +17,8 @@ import ./rules/search {
 }
 import ./stack { Slot }
 import ./thread {
-  Dispatch, Phase, Thread, Wait, Watch, are_kept_up_to, is_earliest, is_one_more, is_orderly,
-  next_fault_number,
+  Called, Dispatch, Phase, Thread, Wait, Watch, are_kept_up_to, is_earliest, is_one_more,
+  is_orderly, next_fault_number,
 }
 
 pub type Allowance = protocol.Allowance
@@ -436,9 +436,9 @@ pub fn Kernel.raise(edit self, thread: ThreadId, fault: Fault) fails Refusal {
 pub fn Kernel.answer(edit self, thread: ThreadId, answer: Answer) fails Refusal {
   spec history = (old self).history(thread)
 
-  claim succeeds == (old self).may_return(thread, :in_handler)
+  claim succeeds == (old self).may_return(thread, :handler)
   claim if succeeds {
-    is_one_more((old self).running(thread), @running(thread), :in_handler)
+    is_one_more((old self).running(thread), @running(thread), :handler)
   }
 
   claim if succeeds { @state(thread).next() == some(next_after(answer, :frames)) }
@@ -467,9 +467,9 @@ pub fn Kernel.answer(edit self, thread: ThreadId, answer: Answer) fails Refusal 
 
 // The cleanup that `step` called for returns.
 pub fn Kernel.finish_cleanup(edit self, thread: ThreadId) fails Refusal {
-  claim succeeds == (old self).may_return(thread, :in_cleanup)
+  claim succeeds == (old self).may_return(thread, :cleanup)
   claim if succeeds {
-    is_one_more((old self).running(thread), @running(thread), :in_cleanup)
+    is_one_more((old self).running(thread), @running(thread), :cleanup)
   }
 
   claim if succeeds {

@@ -22,7 +22,7 @@ pub type Phase =
   | decided(Outcome)  // The caller hasn't been told yet.
   | reported(Outcome)
   | unwinding
-  | in_cleanup
+  | in_cleanup(Duration)  // It was called for when the thread's clock had this reading.
 
 pub type Life =
   | alive
@@ -92,7 +92,7 @@ pub type Thread {
 
   // Only the fault on top can be looking for a taker.
   claim every level in 0..@nesting - 1 {
-    @reserved[level].phase is :in_handler | :in_cleanup
+    @reserved[level].phase is :in_handler | :in_cleanup(_)
       or (@reserved[level].phase is :unwinding
         and @reserved[level + 1].phase is :reported(:superseded))
   }
@@ -166,7 +166,9 @@ fn Thread.top(self) -> edit Dispatch {
 }
 
 // Whether the thread is in its own code, a handler or a cleanup, and not stopped in the dispatcher.
-fn Thread.is_running(self) -> Bool { @nesting == 0 or @top().phase is :in_handler | :in_cleanup }
+fn Thread.is_running(self) -> Bool {
+  @nesting == 0 or @top().phase is :in_handler | :in_cleanup(_)
+}
 
 // The height above which frames belong to the code that `nesting` faults have led to.
 fn Thread.base_at(self, nesting: Size) -> Size {
@@ -270,7 +272,7 @@ pub fn Thread.answer(edit self, answer: Answer) fails Refusal {
 }
 
 pub fn Thread.finish_cleanup(edit self) fails Refusal {
-  if @nesting == 0 or @top().phase is not :in_cleanup { fail :not_called }
+  if @nesting == 0 or @top().phase is not :in_cleanup(_) { fail :not_called }
   if @stack.height() > @top().base { fail :frames_left }
   @top().phase = :unwinding
 }
@@ -389,7 +391,7 @@ pub fn Thread.step(edit self, now: Duration) -> Step? {
   @clock.start(now)
   match @top().phase {
     :offering(_) | :waiting(_) => none
-    :in_handler | :in_cleanup => :run
+    :in_handler | :in_cleanup(_) => :run
     :searching => @ask_next_frame()
     :decided(outcome) => @report(outcome)
     :reported(:resumed) => {
@@ -416,7 +418,7 @@ pub fn Thread.give_up(edit self) -> Step? {
   match @top().phase {
     :offering(_) | :waiting(_) | :searching | :in_handler => @report(:process_ended)
     :decided(outcome) => @report(outcome)
-    :reported(_) | :unwinding | :in_cleanup => {
+    :reported(_) | :unwinding | :in_cleanup(_) => {
       @nesting -= 1
       none
     }
@@ -527,8 +529,7 @@ fn Thread.unwind(edit self, now: Duration) -> Step? {
   @reserved[level].base = @stack.height()
   @reserved[level].phase = :unwinding
   if cleanup is some(frame) {
-    @watchdogs.renew(keep, @clock.read(now))
-    @reserved[level].phase = :in_cleanup
+    @reserved[level].phase = :in_cleanup(@clock.read(now))
     return :call_cleanup(frame)
   }
 
@@ -568,8 +569,8 @@ spec fn Dispatch.is_undecided(self) -> Bool {
 // Every height that the dispatch may still use is within a stack of this height.
 spec fn Dispatch.fits(self, height: Int, is_abandoned: Bool) -> Bool {
   @keep <= @base <= height
-    and (@phase is :unwinding | :in_cleanup or (@first <= @base and @last <= @base))
-    and (@phase is :in_handler | :in_cleanup or is_abandoned or @base == height)
+    and (@phase is :unwinding | :in_cleanup(_) or (@first <= @base and @last <= @base))
+    and (@phase is :in_handler | :in_cleanup(_) or is_abandoned or @base == height)
     and (@phase is not :offering(_) | :waiting(_) | :searching or @base == height)
     and (@keep == 0 or (@keep == @last and @last_reply is :answered(:accept)))
     and (@keep == 0 or not @is_undecided())

@@ -23,6 +23,22 @@ fn ThreadClock.start(edit self, now: Duration) {
 // that finds it with no `faults_left` is beyond its allowance.
 pub data Watch { height: Size, limit: Timeout, deadline: Duration, faults_left: Allowance }
 
+// The reading from which the watchdog is late, if a cleanup that was called for at `cleanup_start`
+// is running. That has the whole limit, but the deadline stays as it is for the code after it.
+fn Watch.late_from(self, cleanup_start: Duration?) -> Duration {
+  if cleanup_start is some(start) { max(@deadline, start + @limit) } else { @deadline }
+}
+
+// The reading at which the latest of the running cleanups was called for.
+fn latest_cleanup_start(faults: [Dispatch]) -> Duration? {
+  var latest: Duration? = none
+  for fault in faults {
+    if fault.phase is :in_cleanup(start) { latest = max(start, latest else start) }
+  }
+
+  latest
+}
+
 // The outermost is first. A method that takes `faults` is given those that are being dispatched.
 pub type Watchdogs { pub readonly watches: List<Watch> = [] }
   claim every watch in @watches { watch.height > 0 }
@@ -66,10 +82,12 @@ fn Watchdogs.earliest_deadline(self, faults: [Dispatch], clock: ThreadClock) -> 
 
   claim is_earliest(@watches, result, watch => is_clear_of(faults, watch.height))
 
+  if @is_empty() { return none }
+  cleanup_start = latest_cleanup_start(faults)
   var sweep = Sweep.new(faults), earliest: Duration? = none
   for watch in reverse @watches {
     if sweep.is_on_duty(faults, watch.height) {
-      deadline = clock.time_of(watch.deadline)
+      deadline = clock.time_of(watch.late_from(cleanup_start))
       earliest = min(deadline, earliest else deadline)
     }
   }
@@ -87,11 +105,11 @@ fn Watchdogs.outermost_late(self, faults: [Dispatch], clock: ThreadClock, now: D
     watch => is_clear_of(faults, watch.height) and now >= watch.deadline,
   )
 
+  cleanup_start = latest_cleanup_start(faults)
   var sweep = Sweep.new(faults), late: Size = 0
   for watch in reverse @watches {
-    if sweep.is_on_duty(faults, watch.height) and now >= clock.time_of(watch.deadline) {
-      late = watch.height
-    }
+    is_late = now >= clock.time_of(watch.late_from(cleanup_start))
+    if sweep.is_on_duty(faults, watch.height) and is_late { late = watch.height }
   }
 
   late
@@ -148,7 +166,7 @@ fn Sweep.is_on_duty(edit self, faults: [Dispatch], height: Size) -> Bool {
 // Of the frames that were there before this fault, the ones above this height can't be asked now.
 fn Dispatch.height_in_line(self) -> Size {
   match @phase {
-    :unwinding | :in_cleanup => @keep
+    :unwinding | :in_cleanup(_) => @keep
     else => if @last == 0 { @base } else { @last - 1 }
   }
 }

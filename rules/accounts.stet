@@ -84,7 +84,7 @@ pub spec fn Thread.reports_rightly(self, before: Thread, step: Step?) -> Bool {
 spec fn Dispatch.reported_outcome(self) -> Outcome? {
   match @phase {
     :reported(outcome) => outcome
-    :unwinding | :in_cleanup => :accepted
+    :unwinding | :in_cleanup(_) => :accepted
     else => none
   }
 }
@@ -98,7 +98,7 @@ spec fn Dispatch.agrees_with(self, account: Account, level: Int) -> Bool {
     and match @phase {
       :waiting(wait) => account.awaited() == some(Party.outside(wait.role, wait.server))
       :in_handler => account.awaited() is some(:frame(_))
-      :decided(:accepted) | :reported(:accepted) | :unwinding | :in_cleanup =>
+      :decided(:accepted) | :reported(:accepted) | :unwinding | :in_cleanup(_) =>
         account.last_reply() is some(:answered(:accept))
       else => true
     }
@@ -118,7 +118,7 @@ spec fn Dispatch.follows_from(self, entries: [Entry]) -> Bool {
 
 // An accepted fault keeps the frames up to the one that accepted it.
 spec fn Dispatch.keeps_acceptor(self, account: Account, slots: [Slot]) -> Bool {
-  @phase is not :decided(:accepted) | :reported(:accepted) | :unwinding | :in_cleanup
+  @phase is not :decided(:accepted) | :reported(:accepted) | :unwinding | :in_cleanup(_)
     or (@keep == account.last_height() and account.is_last_on(slots))
 }
 

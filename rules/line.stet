@@ -110,7 +110,7 @@ pub spec fn Thread.has_same_line(self, before: Thread) -> Bool {
     and @top() == Dispatch { ..before.top(), phase: @top().phase, turns: @top().turns }
 }
 
-spec fn Dispatch.is_being_unwound(self) -> Bool { @phase is :unwinding | :in_cleanup }
+spec fn Dispatch.is_being_unwound(self) -> Bool { @phase is :unwinding | :in_cleanup(_) }
 
 // Whether the search has gone on from the frames to the handlers after them.
 spec fn Dispatch.is_past_frames(self) -> Bool {

@@ -2,10 +2,20 @@
 
 part of thread
 
+// The code that a step can call for.
+pub type Called = handler | cleanup
+
+pub spec fn Phase.is_in(self, called: Called) -> Bool {
+  match called {
+    :handler => self is :in_handler
+    :cleanup => self is :in_cleanup(_)
+  }
+}
+
 // The faults that have a handler or a cleanup running for them, oldest first.
 pub spec fn Thread.running(self) -> [Dispatch] {
   idle = match @phase() {
-    none | some(:in_handler | :in_cleanup) => 0
+    none | some(:in_handler | :in_cleanup(_)) => 0
     some(:reported(:superseded)) => 2  // That fault, and the one that superseded it.
     else => 1
   }
@@ -18,10 +28,10 @@ pub spec fn Thread.has_told_what_runs(self, before: Thread, step: Step?) -> Bool
   opaque
 
   match step {
-    some(:call_handler(_, _)) => is_one_more(@running(), before.running(), :in_handler)
-    some(:call_cleanup(_)) => is_one_more(@running(), before.running(), :in_cleanup)
-    some(:decided(:superseded)) => is_one_more(before.running(), @running(), :in_handler)
-    some(:cleanup_superseded) => is_one_more(before.running(), @running(), :in_cleanup)
+    some(:call_handler(_, _)) => is_one_more(@running(), before.running(), :handler)
+    some(:call_cleanup(_)) => is_one_more(@running(), before.running(), :cleanup)
+    some(:decided(:superseded)) => is_one_more(before.running(), @running(), :handler)
+    some(:cleanup_superseded) => is_one_more(before.running(), @running(), :cleanup)
     some(:land(landing)) => @running() == before.running() and landing.nesting == @running().size
     some(:thread_ended) => before.running().is_empty()
     else => @running() == before.running()
@@ -44,7 +54,7 @@ pub spec fn Thread.has_superseded_rightly(self, before: Thread, step: Step?) -> 
   }
 }
 
-// Whether `more` is `fewer`, and then one fault in this phase.
-pub spec fn is_one_more(more: [Dispatch], fewer: [Dispatch], phase: Phase) -> Bool {
-  more.size == fewer.size + 1 and fewer.is_prefix_of(more) and more[fewer.size].phase == phase
+// Whether `more` is `fewer`, and then one fault with this running for it.
+pub spec fn is_one_more(more: [Dispatch], fewer: [Dispatch], called: Called) -> Bool {
+  more.size == fewer.size + 1 and fewer.is_prefix_of(more) and more[fewer.size].phase.is_in(called)
 }

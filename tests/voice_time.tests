@@ -134,11 +134,13 @@ test "each cleanup has the whole limit, and no other code gains by it" (seed: u6
   }
 }
 
-test "the voices get as far as running cleanups on extra time, one inside another" {
+test "the voices get as far as nested cleanups on extra time, and landing with none left" {
   var sightings = List<Sighting>()
   for seed in 0..40 { sightings.append(play(u64(seed), true, false)) }
   expect sightings.any(sighting => {
     Tally { voice, calls } = sighting.tally
     sighting.step is :run and voice > limit and calls.count(call => call is not none) > 1
   })
+
+  expect sightings.any(sighting => sighting.step is :land(_) and (sighting.time_left else 0s) < 0s)
 }

@@ -69,7 +69,7 @@ test "a watchdog is off duty while its handler runs, once it has passed, and unt
   _ = rig.kernel.leave(rig.thread)
 
   _ = rig.answer(:accept)
-  expect rig.step() == :call_cleanup(cleanup(4)) and rig.deadline() == 100ms
+  expect rig.step() == :call_cleanup(cleanup(4)) and rig.deadline() == 110ms
   expect rig.step_at(99ms) == :run
   expect rig.finish_cleanup() == :land(Landing { frame: both(2), height: 2 })
   expect rig.deadline() == 100ms
@@ -271,7 +271,9 @@ test "a voice's own unwind gains it no time" {
   rig.now = 90ms
   _ = rig.raise(crash)
   _ = rig.answer(:accept)
-  expect rig.step() == :call_cleanup(cleanup(3)) and rig.deadline() == 100ms
+  expect rig.step() == :call_cleanup(cleanup(3)) and rig.deadline() == 190ms
+  expect rig.finish_cleanup() == :land(Landing { frame: both(2), height: 2 })
+  expect rig.deadline() == 100ms
 }
 
 // The voice's own handler accepts a fault at 98, and cleanup 3 is called at the deadline.
