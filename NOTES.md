@@ -92,5 +92,7 @@ None.
   The frames inside that are treated as having passed, but have no entry in the record.
 - A record names a watchdog only if the fault got as far as its handler. So it names none if the
   debugger took the fault, or it was too deep, or the process ended first.
+- `sent_to` is about the innermost handler or cleanup that's running. So it's refused in a cleanup that a
+  step called for, even inside a handler. A handler outside the watchdog gets that watchdog's frame too.
 - A watchdog's own unwind can reach the nesting limit and end the process. No cleanup is dropped to
   prevent that, so a hostile voice needs a process of its own.

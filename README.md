@@ -64,6 +64,7 @@ demo/main.stet is a screen reader whose voices go wrong in six ways. Build and r
 | `next_deadline` | When to interrupt a running thread and step it, if it has a watchdog on duty |
 | `raise` | A thread, a handler or a cleanup faults |
 | `step` | Says what to do next. protocol.stet explains each `Step` |
+| `sent_to` | For a frame's handler to ask which watchdog its fault was sent to, if any |
 | `answer`, `finish_cleanup`, `reply` | A frame's handler, a cleanup or an outside handler that `step` called for is done |
 | `record` | Who was asked and what they answered. Call it when `step` says `:decided` |
 | `frames`, `is_thread_alive`, `is_process_alive` | Look at a thread or a process |
@@ -117,6 +118,11 @@ While it is, two kinds of fault skip the voice's handlers and are sent straight 
 debugger has had its turn:
 - An `overdue` fault, which `step` raises in place of saying `:run` at or after the deadline.
 - Every fault beyond its allowance. Those that the debugger takes aren't counted.
+
+**A handler can tell by `sent_to`.** It gives the watchdog's frame, or none for an ordinary fault, just
+as the record will. A reader that passes the faults it doesn't know should accept when it gives the reader's
+own frame, since the voice had no chance to mend that one. It's refused unless the thread is running a
+frame's handler.
 
 If its handler accepts, the voice is cleaned up. Resuming an overdue fault gives the voice the whole
 limit again, but no more faults.

@@ -432,6 +432,23 @@ pub fn Kernel.raise(edit self, thread: ThreadId, fault: Fault) fails Refusal {
   @threads.at(thread.id).raise(fault)
 }
 
+// Returns the watchdog that the running handler's fault was sent to, if any, as its record will.
+// The frames inside that one weren't asked. It's refused unless the thread is in a frame's handler.
+pub fn Kernel.sent_to(self, thread: ThreadId) -> Frame? fails Refusal {
+  claim succeeds == (@is_thread_alive(thread) and @state(thread).phase() is some(:in_handler))
+  claim if succeeds {
+    @state(thread).newest() is some(number) and result == @history(thread).of(number).sent_to
+  }
+
+  claim never allocates
+  claim never frees
+  claim never panics
+  claim terminates
+
+  @check_alive(thread)
+  @threads.at(thread.id).sent_to()
+}
+
 // The handler that `step` called for returns.
 pub fn Kernel.answer(edit self, thread: ThreadId, answer: Answer) fails Refusal {
   spec history = (old self).history(thread)

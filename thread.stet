@@ -253,6 +253,11 @@ pub fn next_fault_number(count: Size) -> Size {
   Size.of(count + 1) else panic("a thread has at most 2^56 faults")
 }
 
+pub fn Thread.sent_to(self) -> Frame? fails Refusal {
+  if @phase() is not some(:in_handler) { fail :not_called }
+  @top().watchdog_frame(@stack.slots)
+}
+
 pub fn Thread.answer(edit self, answer: Answer) fails Refusal {
   if @nesting == 0 or @top().phase is not :in_handler { fail :not_called }
   if @stack.height() > @top().base { fail :frames_left }
@@ -450,8 +455,15 @@ pub fn Thread.record(self) -> Record fails Refusal {
 
   top.add_turn(edit entries, :process_handler)
   top.add_turn(edit entries, :system_handler)
-  sent_to: Frame? = if top.sent_to == 0 { none } else { @stack.slots[top.sent_to - 1].frame }
+  sent_to = top.watchdog_frame(@stack.slots)
   Record { number: top.number, during: top.during, fault: top.fault, sent_to, entries, outcome }
+}
+
+// The frame of the watchdog that the fault was sent to.
+fn Dispatch.watchdog_frame(self, slots: [Slot]) -> Frame? {
+  require @sent_to <= slots.size
+
+  if @sent_to == 0 { none } else { slots[@sent_to - 1].frame }
 }
 
 fn Dispatch.first_asked(self) -> Size {

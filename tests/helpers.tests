@@ -24,6 +24,7 @@ pub fn Rig.new(frames: [Frame], max_nesting: NestingLimit = 4) -> Rig {
 
 pub fn Rig.enter(edit self, frame: Frame) { @kernel.enter(@thread, frame) }
 pub fn Rig.deadline(self) -> Duration? { @kernel.next_deadline(@thread) }
+pub fn Rig.sent_to(self) -> Frame? { @kernel.sent_to(@thread) }
 pub fn Rig.step(edit self) -> Step { @kernel.step(@thread, @now) }
 pub fn Rig.record(self) -> Text { "{@kernel.record(@thread)}" }
 pub fn Rig.ids(self) -> List<u64> { @kernel.frames(@thread).map(frame => frame.id) }

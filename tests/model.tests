@@ -189,6 +189,12 @@ fn ModelThread.watchdogs_in(self, line: [Candidate]) -> List<Entered> {
   })
 }
 
+pub fn Model.sent_to(self, id: ThreadId) -> Frame? {
+  @check_alive(id)
+  if @threads[id].faults.last()?.doing is not some(:in_handler) { fail Refusal.not_called }
+  @threads[id].top().record.sent_to
+}
+
 pub fn Model.answer(edit self, id: ThreadId, answer: Answer) {
   @check_returning(id, :in_handler)
   @threads[id].top().hear(:answered(answer))

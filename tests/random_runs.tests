@@ -81,6 +81,8 @@ fn run(seed: u64, length: Int, watchdog_chance: F64 = 0.0) -> Set<Text> {
       expect world.kernel.is_process_alive(seen.process) == world.model.live.has(seen.process)
       expect ending(() => world.kernel.record(seen.id)) == ending(() => world.model.record(seen.id))
       expect world.kernel.next_deadline(seen.id) == world.model.next_deadline(seen.id)
+      expect ending(() => world.kernel.sent_to(seen.id))
+        == ending(() => world.model.sent_to(seen.id))
     }
   }
 
@@ -212,6 +214,7 @@ fn Run.use_stale_ids(edit self, seen: Seen) {
   expect @kernel.step(id, @now) fails :no_such_thread
   expect @kernel.record(id) fails :no_such_thread
   expect @kernel.next_deadline(id) fails :no_such_thread
+  expect @kernel.sent_to(id) fails :no_such_thread
   expect @kernel.frames(id) fails :no_such_thread
   expect @kernel.remove_thread(id) fails :no_such_thread
   expect @kernel.is_process_alive(process) == @model.live.has(process)
