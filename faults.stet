@@ -18,7 +18,7 @@ import ./rules/search {
 import ./stack { Slot }
 import ./thread {
   Called, Dispatch, Phase, Thread, Wait, Watch, are_kept_up_to, is_earliest, is_one_more,
-  is_orderly, next_fault_number,
+  is_orderly, next_fault_number, next_request_number,
 }
 
 pub type Allowance = protocol.Allowance
@@ -73,6 +73,13 @@ fn Process.is_debugged_by(self, role: Role, server: ThreadId) -> Bool {
 fn Process.note_sign_of_life(edit self, request_count: Size) {
   @is_debugger_silent = false
   @last_sign_of_life = request_count
+}
+
+// Silences the debugger, if the request was to it and it has shown no sign of life since.
+fn Process.note_timeout(edit self, wait: Wait, request_number: Size) {
+  if @is_debugged_by(wait.role, wait.server) and @last_sign_of_life < request_number {
+    @is_debugger_silent = true
+  }
 }
 
 pub type Kernel {
@@ -725,7 +732,7 @@ pub fn Kernel.step(edit self, thread: ThreadId, now: Duration) -> Step fails Ref
 
   claim never allocates
   claim never frees
-  claim never panics except [next_fault_number]
+  claim never panics except [next_fault_number, next_request_number]
   claim terminates
 
   found = @threads.get(thread.id) else fail :no_such_thread
@@ -819,22 +826,14 @@ fn Kernel.offer(
   handler = @handler_for(process, role)
   is_server_alive = handler is some(found) and @is_thread_alive(found.server)
   is_silent = role is :debugger and @processes.at(process.id).is_debugger_silent
-  step = @threads.at(thread.id).offer(thread, role, handler, is_server_alive, is_silent, now)
-  if role is :debugger and step is not none {
-    @request_count = next_request_number(@request_count)
-    @threads.at(thread.id).number_request(@request_count)
-  }
+  step = @threads.at(thread.id)
+    .offer(thread, role, handler, is_server_alive, is_silent, edit @request_count, now)
 
   proof same_line_same_skip((old self).state(thread), @state(thread))
   prove @has_same_chain(old self, thread)
   prove @searches_rightly(old self, thread, now, step) by { cases role }
   prove @keeps_line(old self, thread, step)
   step
-}
-
-// It's a function of its own so that `step` can name it among its few panics.
-fn next_request_number(count: Size) -> Size {
-  Size.of(count + 1) else panic("a kernel sends debuggers at most 2^56 requests")
 }
 
 fn Kernel.check_wait(
@@ -853,10 +852,8 @@ fn Kernel.check_wait(
   is_server_alive = @is_thread_alive(wait.server)
   step = @threads.at(thread.id).check_wait(wait, is_server_alive, now)
   has_timed_out = step is none and is_server_alive
-  edit found = @processes.at(process.id)
-  is_unheard_since = found.last_sign_of_life < @threads.at(thread.id).last_request
-  if has_timed_out and is_unheard_since and found.is_debugged_by(wait.role, wait.server) {
-    found.is_debugger_silent = true
+  if has_timed_out {
+    @processes.at(process.id).note_timeout(wait, @threads.at(thread.id).last_request)
   }
 
   proof same_line_same_skip((old self).state(thread), @state(thread))
@@ -865,8 +862,14 @@ fn Kernel.check_wait(
   step
 }
 
-// Makes a move that involves no outside handler.
-fn Kernel.move_within(edit self, thread: ThreadId, process: ProcessId, now: Duration) -> Step? {
+// Makes a move that involves no outside handler. A fault takes a fifth longer unless both this and
+// `Thread.step` are inlined.
+inline fn Kernel.move_within(
+  edit self,
+  thread: ThreadId,
+  process: ProcessId,
+  now: Duration,
+) -> Step? {
   require @threads.has(thread.id)
   proved require process == @state(thread).process and @is_process_alive(process)
   proved require @state(thread).life is not :abandoned
