@@ -207,12 +207,14 @@ A cleanup here is one that a step calls for, and not one that `leave` returns.
 - Nothing that has ended comes back to life, unless a removed id is reused (see below).
 
 **Silent debuggers**
-- A live process's debugger falls silent exactly when a step records it as timed out, and that request's
-  server is still its debugger. Nothing else starts a silence.
+- A live process's debugger falls silent exactly when a step records it as timed out, that request's
+  server is still its debugger, and there has been no sign of life since it was sent. Nothing else starts
+  a silence.
 - A silent debugger is sent no new request for that process. It's recorded as silent, unless it's dead
   or is the faulting thread, and the fault goes on to the frames.
-- A live process's silence ends exactly when its debugger is set, or when `reply` takes that server's
-  answer to a request that it was sent as that process's debugger.
+- There's a sign of life exactly when a live process's debugger is set, or when `reply` takes that
+  server's answer to a request that it was sent as that process's debugger. That ends a silence, and
+  nothing else does.
 
 **Watchdogs**
 - No step says `:run` at or past the deadline of a watchdog on duty. A late step can still resume,
@@ -225,9 +227,17 @@ A cleanup here is one that a step calls for, and not one that `leave` returns.
 - A fault counts once against each watchdog on duty, as its first frame is asked, and at no other time.
 - A fault that reaches the frames goes first to the outermost watchdog on duty that's over its
   allowance, or whose overdue fault it is, if there's one.
-- A deadline changes just when a step resumes from that watchdog's overdue fault, or calls for a
-  cleanup in an unwind that it accepted. It's then the step's time plus the limit.
+- A live thread's watchdogs keep time by a clock that stands still from a request to its debugger until
+  its next step that doesn't say `:wait`, and at no other time. That step makes each deadline later by
+  just the wait's length, so a watchdog is then late only if it was when the request was sent.
+- By that clock, a watchdog's own deadline is its limit after it was entered, and changes just when a
+  step resumes from its overdue fault. It's then the step's time plus the limit.
+- A cleanup isn't overdue until it has had the watchdog's whole limit by that clock, whoever accepted.
+  A watchdog's deadline is the later of its own and the end of that time for each cleanup that's still
+  running. So with none running, no step says `:run` at or past its own.
 - A watchdog lasts until its frame is left, unwound or landed in, or its thread is removed.
+- `sent_to` gives the watchdog that the running handler's fault was sent to, if any, which is the one
+  that its record names. It's refused just when the thread isn't running a frame's handler.
 - `next_deadline` is the earliest deadline among the watchdogs on duty. It's none just when no watchdog
   is on duty, or the thread isn't running.
 
@@ -247,9 +257,9 @@ A cleanup here is one that a step calls for, and not one that `leave` returns.
 - `remove_process`, `frames` and `next_deadline` are refused only for an unknown id. `remove_thread` is
   taken exactly when the thread has no fault left to step through, and is dead or has no frames. That's
   always so after `:thread_ended` or `:process_ended`.
-- `leave`, `raise`, `step`, `answer`, `reply`, `finish_cleanup` and `next_deadline` always end, and
-  never allocate, free or recurse. They never panic, except that `raise` or `step` would after a
-  thread's 2^56th fault.
+- `leave`, `raise`, `step`, `answer`, `reply`, `finish_cleanup`, `sent_to` and `next_deadline` always
+  end, and never allocate, free or recurse. They never panic, except that `raise` or `step` would after a
+  thread's 2^56th fault, and `step` after a kernel's 2^56th request to a debugger.
 
 The claims are in faults.stet, and the terms that they use are in rules/. They're stated against a
 history of each fault, which only proofs keep.
@@ -262,6 +272,9 @@ takes your word for who is replying. An id from another `Kernel` isn't refused, 
 this kernel's threads or processes. A process that ends runs no cleanups, and a cleanup that's cut short
 may have done nothing yet.
 
+A `Duration` is clamped at about 36,000 years. So the lengths of waits and of cleanups' time are proved
+exact only while `now`, and the total of a thread's waits, are within 9,000.
+
 These are only tested:
 - That a removed id is never given out again, so a dead server stays dead. That rests on std's `IdMap`.
 - Which `Refusal` a refused call gives, and how a record reads as text.
@@ -271,7 +284,8 @@ These are only tested:
 
 tests/ has examples, and compares random runs of three threads with a slow, plain dispatcher. The runs
 make calls out of turn, nest watchdogs, repeat frames' ids, alter requests and use ids that have been
-removed.
+removed. Random voices are also timed by a bystander, and have to fare the same under a slow debugger as
+under one that answers at once.
 
 ## Size and speed
 
@@ -283,4 +297,4 @@ thread use the heap.
 On one x86-64 core, bench/main.stet takes about 75 ns for a fault that's caught one frame out, and
 80 ns if it's a watchdog's. Each further frame takes about 25 ns to enter, ask and clean up, even at a
 million frames deep. On a thread with watchdogs, counting a fault or checking the deadlines looks once
-at each watchdog and each fault that's being dispatched, however many frames there are.
+at each watchdog, and at most twice at each fault that's being dispatched, however many frames there are.

@@ -18,7 +18,8 @@ import ./rules/search {
 import ./stack { Slot }
 import ./thread {
   Called, Dispatch, Phase, Thread, Wait, Watch, are_kept_up_to, is_earliest, is_one_more,
-  is_orderly, next_fault_number, next_request_number,
+  is_orderly, next_fault_number, next_request_number, lateness_is_fair, cleanup_has_limits,
+  wait_costs_nothing,
 }
 
 pub type Allowance = protocol.Allowance
@@ -92,6 +93,8 @@ pub type Kernel {
   request_count: Size = 0,
 }
   claim every thread in @threads.values { thread.max_nesting() == @max_nesting }
+  claim every thread in @threads.values { thread.last_request <= @request_count }
+  claim every process in @processes.values { process.last_sign_of_life <= @request_count }
 
   // A refused call changes nothing.
   claim every pub method {
@@ -142,6 +145,24 @@ pub type Kernel {
   // No other call starts or ends a debugger's silence.
   claim every pub method except [remove_process, set_debugger, reply, step] {
     every process: ProcessId { @is_silent(process) == (old self).is_silent(process) }
+  }
+
+  // No other call is a sign of life, or sends a debugger a request.
+  claim every pub method except [set_debugger, reply, step] {
+    every thread: ThreadId {
+      if (old self).is_thread_alive(thread) and @is_thread_alive(thread) {
+        @has_sign_of_life(thread) == (old self).has_sign_of_life(thread)
+      }
+    }
+  }
+
+  // No other call stops, starts or sets a thread's clock.
+  claim every pub method except [step] {
+    every thread: ThreadId {
+      if @threads.has(thread.id) and (old self).threads.has(thread.id) {
+        @state(thread).clock == (old self).state(thread).clock
+      }
+    }
   }
 
   // No other call ends a process.
@@ -268,7 +289,9 @@ pub fn Kernel.is_thread_alive(self, thread: ThreadId) -> Bool {
 pub fn Kernel.set_debugger(edit self, process: ProcessId, handler: OutsideHandler?) fails Refusal {
   claim succeeds == (old self).is_process_alive(process)
   claim if succeeds { @has_set(old self, process, :debugger, handler) }
-  claim if succeeds { @has_ended_silence(old self, process) }
+  claim if succeeds {
+    @has_ended_silence(old self, process) and @has_shown_life(old self, process)
+  }
 
   request_count = @request_count
   edit found = @live_process(process)
@@ -340,7 +363,7 @@ pub fn Kernel.enter_watchdog(
         Watch {
           height: @state(thread).stack.height(),
           limit: watchdog.limit,
-          deadline: now + watchdog.limit,
+          deadline: (now - @state(thread).clock.behind) + watchdog.limit,
           faults_left: watchdog.allowance,
         },
       ]
@@ -364,6 +387,7 @@ pub fn Kernel.next_deadline(self, thread: ThreadId) -> Duration? fails Refusal {
       @watches(thread),
       result,
       watch => @is_running(thread) and @state(thread).is_in_line(watch.height),
+      watch => @state(thread).deadline_of(watch),
     )
   }
 
@@ -542,11 +566,13 @@ pub fn Kernel.reply(edit self, request: Request, answer: Answer, now: Duration) 
       and (old self).is_thread_alive(wait.server)
   }
 
-  // It ends a silence just when it's from the process's debugger, to a request that it got as that.
+  // It's a sign of life just when it's from the process's debugger, to a request that it got as
+  // that.
   claim if succeeds {
     process = @state(request.thread).process
     is_back = request.role is :debugger and (old self).is_debugger(process, request.server)
-    @has_ended_silence(old self, if is_back { process } else { none })
+    heard_by: ProcessId? = if is_back { process } else { none }
+    @has_ended_silence(old self, heard_by) and @has_shown_life(old self, heard_by)
   }
 
   claim @keeps_other_threads(old self, request.thread)
@@ -627,11 +653,27 @@ pub fn Kernel.step(edit self, thread: ThreadId, now: Duration) -> Step fails Ref
 
   claim if succeeds and result is :send(request) { @state(thread).awaited(thread) == some(request) }
 
-  // A debugger falls silent just when a step gives up waiting for it, and no step ends a silence.
+  // A debugger falls silent just when a step gives up waiting for it, with no sign of life since
+  // the request. No step ends a silence.
   claim every process: ProcessId {
     if @is_process_alive(process) {
       @is_silent(process)
         == ((old self).is_silent(process) or (old self).silences(thread, now, process))
+    }
+  }
+
+  // One that has shown a sign of life since the request is never silenced by it.
+  claim if (old self).has_sign_of_life(thread) and @is_process_alive(was.process) {
+    @is_silent(was.process) == (old self).is_silent(was.process)
+  }
+
+  // There has been no sign of life since a new request, and a step is none.
+  claim if succeeds {
+    every other: ThreadId {
+      is_new = other == thread and result is :send(Request { role: :debugger, .. })
+      if @is_thread_alive(other) {
+        @has_sign_of_life(other) == (not is_new and (old self).has_sign_of_life(other))
+      }
     }
   }
 
@@ -659,10 +701,33 @@ pub fn Kernel.step(edit self, thread: ThreadId, now: Duration) -> Step fails Ref
   // Watchdogs are dropped, renewed and counted against just when they should be.
   claim if succeeds { @state(thread).has_kept_watch(was, now, result) }
 
+  // The thread's clock stands still from a request to its debugger to the next step that doesn't
+  // say to wait, and at no other time. A cleanup's time runs from the step that calls for it.
+  claim if succeeds and was_alive { @state(thread).has_kept_time(was, now, result) }
+
+  // Waiting for its debugger never makes a thread overdue.
+  claim if succeeds and was_alive and result is not :wait(_) {
+    @state(thread).has_lost_no_time(was, now)
+  }
+
+  // A cleanup starts with the whole limit of every watchdog, and no deadline is moved for it.
+  claim if succeeds and result is :call_cleanup(_) {
+    @state(thread).has_whole_limits(now) and @watches(thread).is_prefix_of(was.watches())
+  }
+
+  // It isn't overdue until it has had that, and code that runs with no cleanup has no extra time.
+  claim if succeeds
+      and @history(thread).accounts.last() is some(raised)
+      and @history(thread).accounts.size > was.history.accounts.size {
+    raised.overdue_for > 0 and was.have_cleanups_had_limit(raised.overdue_for, now)
+  }
+
+  claim if succeeds and result is :run { was.is_in_cleanup_or_in_time(now) }
+
   // A voice isn't left running at or past the deadline of a watchdog on duty.
   claim if succeeds and result is :run {
     every watch in @watches(thread) {
-      now < watch.deadline or not @state(thread).is_in_line(watch.height)
+      now < @state(thread).deadline_of(watch) or not @state(thread).is_in_line(watch.height)
     }
   }
 
@@ -749,7 +814,19 @@ pub fn Kernel.step(edit self, thread: ThreadId, now: Duration) -> Step fails Ref
     @next_move(thread, now) == (old self).overdue_move(thread, now)
   }
 
-  @dispatch(thread, process, now)
+  spec middle = self
+  step = @dispatch(thread, process, now)
+  proof lateness_is_fair(was, now)
+  prove if was_alive and step is not :wait(_) { @state(thread).has_lost_no_time(was, now) } by {
+    wait_costs_nothing(was, @state(thread), now, step)
+  }
+
+  prove if step is :call_cleanup(_) { @state(thread).has_whole_limits(now) } by {
+    cleanup_has_limits(was, @state(thread), now, step)
+  }
+
+  prove if (old self).has_sign_of_life(thread) { not middle.silences(thread, now, process) }
+  step
 }
 
 // Returns the record of a fault. Call it when `step` says `:decided`, and before the thread's next

@@ -31,8 +31,12 @@ fn Watch.late_from(self, cleanup_start: Duration?) -> Duration {
 
 // The reading at which the latest of the running cleanups was called for.
 fn latest_cleanup_start(faults: [Dispatch]) -> Duration? {
+  claim result == cleanup_start_of(faults)
+
   var latest: Duration? = none
-  for fault in faults {
+  for index, fault in faults {
+    invariant latest == cleanup_start_of(faults[..index])
+
     if fault.phase is :in_cleanup(start) { latest = max(start, latest else start) }
   }
 
@@ -80,7 +84,12 @@ fn Watchdogs.renew(edit self, height: Size, reading: Duration) {
 fn Watchdogs.earliest_deadline(self, faults: [Dispatch], clock: ThreadClock) -> Duration? {
   proved require are_nested(faults)
 
-  claim is_earliest(@watches, result, watch => is_clear_of(faults, watch.height))
+  claim is_earliest(
+    @watches,
+    result,
+    watch => is_clear_of(faults, watch.height),
+    watch => watch.due(cleanup_start_of(faults), clock),
+  )
 
   if @is_empty() { return none }
   cleanup_start = latest_cleanup_start(faults)
@@ -102,7 +111,8 @@ fn Watchdogs.outermost_late(self, faults: [Dispatch], clock: ThreadClock, now: D
   claim is_outermost(
     @watches,
     result,
-    watch => is_clear_of(faults, watch.height) and now >= watch.deadline,
+    watch => is_clear_of(faults, watch.height)
+      and now >= watch.due(cleanup_start_of(faults), clock),
   )
 
   cleanup_start = latest_cleanup_start(faults)

@@ -22,6 +22,8 @@ spec fn Kernel.has_moved(
     and @runs_rightly(before, thread, step)
     and @tells_rightly(before, thread, step)
     and @state(thread).has_kept_watch(before.state(thread), now, step)
+    and @times_rightly(before, thread, now, step)
+    and @numbers_rightly(before, thread, step)
     and (step is not none or @state(thread).moves_left() < before.state(thread).moves_left())
 }
 
@@ -38,6 +40,7 @@ proof fn moves_join(a: Kernel, b: Kernel, c: Kernel, thread: ThreadId, now: Dura
     searching_joins(a, b, c, thread, now, step)
     lines_join(a, b, c, thread, step)
     telling_joins(a, b, c, thread, step)
+    timing_joins(a, b, c, thread, now, step)
   }
 }
 
@@ -306,4 +309,46 @@ proof fn telling_joins(a: Kernel, b: Kernel, c: Kernel, thread: ThreadId, step: 
   require b.unwinds_rightly(a, thread, none), c.unwinds_rightly(b, thread, step)
 
   claim c.tells_rightly(a, thread, step)
+}
+
+spec fn Kernel.times_rightly(
+  self,
+  before: Kernel,
+  thread: ThreadId,
+  now: Duration,
+  step: Step?,
+) -> Bool {
+  opaque
+
+  require @has_thread_of(before, thread)
+
+  not before.is_thread_alive(thread)
+    or @state(thread).has_kept_time(before.state(thread), now, step)
+}
+
+proof fn timing_joins(
+  a: Kernel,
+  b: Kernel,
+  c: Kernel,
+  thread: ThreadId,
+  now: Duration,
+  step: Step?,
+) {
+  require are_in_a_row(a, b, c, thread)
+  require b.times_rightly(a, thread, now, none), c.times_rightly(b, thread, now, step)
+  require c.passes_onward(b, thread, now, step), c.runs_rightly(b, thread, step)
+
+  claim c.times_rightly(a, thread, now, step)
+}
+
+// Only a request to a debugger is numbered, and its number is a new one.
+spec fn Kernel.numbers_rightly(self, before: Kernel, thread: ThreadId, step: Step?) -> Bool {
+  require @has_thread_of(before, thread)
+
+  if step is some(:send(Request { role: :debugger, .. })) {
+    @request_count > before.request_count and @state(thread).last_request == @request_count
+  } else {
+    @request_count == before.request_count
+      and @state(thread).last_request == before.state(thread).last_request
+  }
 }

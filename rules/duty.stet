@@ -12,10 +12,10 @@ pub spec fn Thread.late_height(self, now: Duration) -> Size {
   claim is_outermost(
     @watches(),
     result,
-    watch => @is_in_line(watch.height) and now >= watch.deadline,
+    watch => @is_in_line(watch.height) and now >= @deadline_of(watch),
   )
 
-  @watches().first_where(watch => @is_in_line(watch.height) and now >= watch.deadline)?.height
+  @watches().first_where(watch => @is_in_line(watch.height) and now >= @deadline_of(watch))?.height
     else 0
 }
 
@@ -40,10 +40,15 @@ spec fn is_outermost(watches: [Watch], height: Int, passes: fn(Watch) -> Bool) -
 }
 
 // Whether `deadline` is the earliest of the watchdogs that pass the test, or none if none does.
-pub spec fn is_earliest(watches: [Watch], deadline: Duration?, passes: fn(Watch) -> Bool) -> Bool {
+pub spec fn is_earliest(
+  watches: [Watch],
+  deadline: Duration?,
+  passes: fn(Watch) -> Bool,
+  deadline_of: fn(Watch) -> Duration,
+) -> Bool {
   earliest = deadline else return every watch in watches { not passes(watch) }
-  (any watch in watches { watch.deadline == earliest and passes(watch) })
-    and every watch in watches { not passes(watch) or earliest <= watch.deadline }
+  (any watch in watches { deadline_of(watch) == earliest and passes(watch) })
+    and every watch in watches { not passes(watch) or earliest <= deadline_of(watch) }
 }
 
 // The height of the watchdog that a fault is sent to as it reaches the frames, or 0.
@@ -74,6 +79,8 @@ pub spec fn Thread.has_raised_if_late(self, before: Thread, late: Int) -> Bool {
     and @overdue_height() == late
     and @spent_height() == before.spent_height()
     and @watches() == before.watches()
+    and @clock == before.clock
+    and @last_request == before.last_request
     and every height in 1..=@stack.slots.size { @is_in_line(height) == before.is_in_line(height) }
 }
 
@@ -104,8 +111,8 @@ pub spec fn Thread.has_kept_watch(self, before: Thread, now: Duration, step: Ste
       watch == match step {
         some(:call_handler(_, _)) =>
           was.counted_if(before.is_before_frames() and before.is_in_line(was.height))
-        some(:resume) => was.renewed_if(was.height == before.overdue_height(), now)
-        some(:call_cleanup(_)) => was.renewed_if(was.height == before.accepting_height(), now)
+        some(:resume) =>
+          was.renewed_if(was.height == before.overdue_height(), now - before.clock.behind)
         else => was
       }
     }
@@ -119,13 +126,8 @@ spec fn Watch.counted_if(self, is_counted: Bool) -> Watch {
   }
 }
 
-spec fn Watch.renewed_if(self, is_renewed: Bool, now: Duration) -> Watch {
-  if is_renewed { Watch { ..self, deadline: now + @limit } } else { self }
-}
-
-// The height of the frame that accepted the fault that an unwind is for, or 0.
-pub spec fn Thread.accepting_height(self) -> Int {
-  if @has_accepted_fault() { @history.of(@leading_fault()).last_height() } else { 0 }
+spec fn Watch.renewed_if(self, is_renewed: Bool, reading: Duration) -> Watch {
+  if is_renewed { Watch { ..self, deadline: reading + @limit } } else { self }
 }
 
 // Whether none of these faults has put the frame at this height out of line.
