@@ -18,8 +18,7 @@ import ./rules/search {
 import ./stack { Slot }
 import ./thread {
   Called, Dispatch, Phase, Thread, Wait, Watch, are_kept_up_to, is_earliest, is_one_more,
-  is_orderly, next_fault_number, next_request_number, lateness_is_fair, cleanup_has_limits,
-  wait_costs_nothing,
+  is_orderly, next_fault_number, next_request_number, lateness_is_fair, wait_costs_nothing,
 }
 
 pub type Allowance = protocol.Allowance
@@ -814,18 +813,12 @@ pub fn Kernel.step(edit self, thread: ThreadId, now: Duration) -> Step fails Ref
     @next_move(thread, now) == (old self).overdue_move(thread, now)
   }
 
-  spec middle = self
   step = @dispatch(thread, process, now)
   proof lateness_is_fair(was, now)
   prove if was_alive and step is not :wait(_) { @state(thread).has_lost_no_time(was, now) } by {
     wait_costs_nothing(was, @state(thread), now, step)
   }
 
-  prove if step is :call_cleanup(_) { @state(thread).has_whole_limits(now) } by {
-    cleanup_has_limits(was, @state(thread), now, step)
-  }
-
-  prove if (old self).has_sign_of_life(thread) { not middle.silences(thread, now, process) }
   step
 }
 

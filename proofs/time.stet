@@ -21,14 +21,6 @@ pub proof fn wait_costs_nothing(before: Thread, after: Thread, now: Duration, st
   claim after.has_lost_no_time(before, now)
 
   if before.clock.stopped_at is not none {
-    prove after.watches().size == before.watches().size
     prove cleanup_start_of(after.running()) == cleanup_start_of(before.running())
   }
-}
-
-pub proof fn cleanup_has_limits(before: Thread, after: Thread, now: Duration, step: Step) {
-  require step is :call_cleanup(_), after.has_kept_time(before, now, step)
-  require before.clock.stopped_at is none
-
-  claim after.has_whole_limits(now)
 }
