@@ -492,3 +492,79 @@ test "so can one further out, whatever it has entered, and each is told of its o
   rig.kernel.remove_process(rig.process)
   expect rig.sent_to() fails :ended
 }
+
+test "a debugger that's both dead and late is recorded as dead, and its wait costs the voice nothing" {
+  var rig = speaking()
+  server_process = rig.kernel.add_process()
+  server = rig.kernel.add_thread(server_process)
+  rig.kernel.set_debugger(rig.process, OutsideHandler { server, timeout: 200ms })
+  rig.now = 1ms
+  _ = sent(rig.raise(crash))
+  rig.kernel.remove_process(server_process)
+  expect rig.step_at(301ms) == :call_handler(both(2), crash) and rig.deadline() == 400ms
+  expect rig.answer(:resume) == :decided(:resumed)
+  expect rig.record() == "fault 1, bad_access at 0x5: debugger died; frame 2 resumed; resumed"
+}
+
+test "a watchdog that's entered between two waits is moved only by the second" {
+  var rig = speaking()
+  rig.debug(5000ms)
+  rig.now = 1ms
+  first = sent(rig.raise(crash))
+  rig.now = 3000ms
+  expect rig.reply(first, :resume) == :decided(:resumed) and rig.step() == :resume
+  rig.watch(handler(3), 30ms, 9)
+  expect rig.deadline() == 3030ms
+
+  rig.now = 3010ms
+  second = sent(rig.raise(crash))
+  rig.now = 3510ms
+  expect rig.reply(second, :resume) == :decided(:resumed) and rig.step() == :resume
+  expect rig.deadline() == 3530ms
+  expect rig.kernel.leave(rig.thread) == handler(3) and rig.deadline() == 3599ms
+}
+
+test "an overdue fault goes to the late watchdog, past a spent one inside it" {
+  var rig = speaking()
+  rig.watch(handler(3), 500ms, 0)
+  expect rig.step_at(100ms) == :call_handler(handler(1), overdue(1)) and rig.sent_to() == handler(1)
+  expect rig.answer(:resume) == :decided(:resumed)
+  expect rig.record() == "fault 1, overdue at 0x1 (sent to watchdog 1): frame 1 resumed; resumed"
+  expect rig.step() == :resume and rig.deadline() == 200ms
+  expect rig.raise(crash) == :call_handler(handler(3), crash) and rig.sent_to() == handler(3)
+}
+
+test "a debugger that has been removed can still accept, and no watchdog times that unwind" {
+  var rig = speaking()
+  rig.debug(200ms)
+  request = sent(rig.raise(crash))
+  rig.kernel.set_debugger(rig.process, none)
+  rig.now = 10ms
+  expect rig.reply(request, :accept) == :decided(:accepted)
+  expect rig.record() == "fault 1, bad_access at 0x5: debugger accepted; accepted"
+  expect rig.step() == :call_cleanup(both(2))
+  expect rig.deadline() is none and rig.step_at(9000ms) == :run
+  expect rig.finish_cleanup() == :thread_ended and rig.kernel.is_process_alive(rig.process)
+}
+
+test "a process that's killed in an unwind runs no more cleanups, and has no second record" {
+  var rig = speaking()
+  rig.enter(cleanup(3))
+  expect rig.raise(crash) == :call_handler(both(2), crash)
+  expect rig.answer(:pass) == :call_handler(handler(1), crash)
+  expect rig.answer(:accept) == :decided(:accepted) and rig.step() == :call_cleanup(cleanup(3))
+  rig.kernel.remove_process(rig.process)
+  expect rig.finish_cleanup() fails :ended
+  expect rig.step() == :process_ended and rig.ids() == [1, 2]
+  expect rig.record() fails :no_record
+}
+
+test "an answer is reported even if the process is then killed, but the thread doesn't go on" {
+  var rig = speaking()
+  expect rig.raise(crash) == :call_handler(both(2), crash)
+  rig.kernel.answer(rig.thread, :resume)
+  rig.kernel.remove_process(rig.process)
+  expect rig.step() == :decided(:resumed)
+  expect rig.record() == "fault 1, bad_access at 0x5: frame 2 resumed; resumed"
+  expect rig.step() == :process_ended
+}
