@@ -6,7 +6,7 @@
 pub module
 must only panic explicitly
 
-part proofs/moves, rules/kernel
+part dispatch, proofs/moves, rules/kernel
 
 import idmap { Id, IdMap }
 import ./protocol
@@ -840,161 +840,6 @@ pub fn Kernel.record(self, thread: ThreadId) -> Record fails Refusal {
 
   found = @threads.get(thread.id) else fail :no_such_thread
   found.record()
-}
-
-// Makes moves until the caller has a part in one. It doesn't look at watchdogs' deadlines.
-fn Kernel.dispatch(edit self, thread: ThreadId, process: ProcessId, now: Duration) -> Step {
-  require @threads.has(thread.id)
-  proved require process == @state(thread).process
-
-  claim @has_moved(old self, thread, now, result)
-
-  loop {
-    decreases @threads.at(thread.id).moves_left()
-
-    // The moves so far keep every rule of a step, with nothing to tell the caller yet.
-    invariant identical(self, old self) or @has_moved(old self, thread, now, none)
-
-    spec middle = self
-    move = @advance(thread, process, now)
-    proof moves_join(old self, middle, self, thread, now, move)
-    if move is some(step) { return step }
-  }
-}
-
-// Makes one move, and returns none if the caller has no part in it.
-fn Kernel.advance(edit self, thread: ThreadId, process: ProcessId, now: Duration) -> Step? {
-  require @threads.has(thread.id)
-  proved require process == @state(thread).process
-
-  claim @has_moved(old self, thread, now, result)
-
-  if not @is_process_alive(process) or @threads.at(thread.id).life is :abandoned {
-    return @give_up(thread, process)
-  }
-
-  match @threads.at(thread.id).phase() {
-    some(:offering(role)) => @offer(thread, process, role, now)
-    some(:waiting(wait)) => @check_wait(thread, process, wait, now)
-    else => @move_within(thread, process, now)
-  }
-}
-
-fn Kernel.offer(
-  edit self,
-  thread: ThreadId,
-  process: ProcessId,
-  role: Role,
-  now: Duration,
-) -> Step? {
-  require @threads.has(thread.id) and @processes.has(process.id)
-  proved require @is_thread_alive(thread) and @state(thread).phase() == some(Phase.offering(role))
-  proved require process == @state(thread).process
-
-  claim @has_moved(old self, thread, now, result)
-
-  handler = @handler_for(process, role)
-  is_server_alive = handler is some(found) and @is_thread_alive(found.server)
-  is_silent = role is :debugger and @processes.at(process.id).is_debugger_silent
-  step = @threads.at(thread.id)
-    .offer(thread, role, handler, is_server_alive, is_silent, edit @request_count, now)
-
-  proof same_line_same_skip((old self).state(thread), @state(thread))
-  prove @has_same_chain(old self, thread)
-  prove @searches_rightly(old self, thread, now, step) by { cases role }
-  prove @keeps_line(old self, thread, step)
-  step
-}
-
-fn Kernel.check_wait(
-  edit self,
-  thread: ThreadId,
-  process: ProcessId,
-  wait: Wait,
-  now: Duration,
-) -> Step? {
-  require @threads.has(thread.id) and @processes.has(process.id)
-  proved require @is_thread_alive(thread) and @state(thread).phase() == some(Phase.waiting(wait))
-  proved require process == @state(thread).process
-
-  claim @has_moved(old self, thread, now, result)
-
-  is_server_alive = @is_thread_alive(wait.server)
-  step = @threads.at(thread.id).check_wait(wait, is_server_alive, now)
-  has_timed_out = step is none and is_server_alive
-  if has_timed_out {
-    @processes.at(process.id).note_timeout(wait, @threads.at(thread.id).last_request)
-  }
-
-  proof same_line_same_skip((old self).state(thread), @state(thread))
-  prove @searches_rightly(old self, thread, now, step) by { cases wait.role }
-  prove @keeps_line(old self, thread, step)
-  step
-}
-
-// Makes a move that involves no outside handler. A fault takes a fifth longer unless both this and
-// `Thread.step` are inlined.
-inline fn Kernel.move_within(
-  edit self,
-  thread: ThreadId,
-  process: ProcessId,
-  now: Duration,
-) -> Step? {
-  require @threads.has(thread.id)
-  proved require process == @state(thread).process and @is_process_alive(process)
-  proved require @state(thread).life is not :abandoned
-  proved require @state(thread).phase() is not some(:offering(_) | :waiting(_))
-
-  claim @has_moved(old self, thread, now, result)
-
-  step = @threads.at(thread.id).step(now)
-  proof same_line_same_skip((old self).state(thread), @state(thread))
-  prove if step is none and (old self).state(thread).is_searching() {
-    @has_same_chain(old self, thread)
-  }
-
-  @end_if_fatal(process, step)
-
-  // Running out of frames to ask doesn't change where the search is headed.
-  spec was = (old self).state(thread)
-  prove if was.phase() is some(:searching) and step is none {
-    @next_move(thread, now) == (old self).next_move(thread, now)
-  }
-
-  prove @searches_rightly(old self, thread, now, step) by { cases was.phase() is some(:searching) }
-  prove @keeps_line(old self, thread, step)
-  prove @passes_onward(old self, thread, now, step)
-  prove @runs_rightly(old self, thread, step)
-  prove @spares_others(old self, thread, now, step)
-  step
-}
-
-fn Kernel.give_up(edit self, thread: ThreadId, process: ProcessId) -> Step? {
-  require @threads.has(thread.id)
-  proved require process == @state(thread).process and @has_lost_process(thread)
-
-  claim every now: Duration { @has_moved(old self, thread, now, result) }
-
-  step = @threads.at(thread.id).give_up()
-  @end_if_fatal(process, step)
-  step
-}
-
-fn Kernel.end_if_fatal(edit self, process: ProcessId, step: Step?) {
-  if step is some(:decided(:unhandled | :too_deep))
-      and edit @processes.get(process.id) is some(faulting) {
-    faulting.has_ended = true
-  }
-}
-
-fn Kernel.handler_for(self, process: ProcessId, role: Role) -> OutsideHandler? {
-  require @processes.has(process.id)
-
-  match role {
-    :debugger => @processes.at(process.id).debugger
-    :process_handler => @processes.at(process.id).handler
-    :system_handler => @system_handler
-  }
 }
 
 fn Kernel.live_process(self, process: ProcessId) -> edit Process fails Refusal {
