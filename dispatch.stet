@@ -1,7 +1,28 @@
-// The loop behind `step`. It makes one small move after another, until the caller has a part in
-// one.
+// The work behind `step`: a look at the deadlines, and then a loop of small moves.
 
 part of faults
+
+// If a live thread is running and a watchdog on duty is late, raises a fault for the outermost one.
+inline fn Kernel.raise_if_overdue(edit self, thread: ThreadId, now: Duration) {
+  spec before = old self
+  spec was = before.state(thread)
+  spec late = before.late_height(thread, now)
+
+  require @threads.has(thread.id)
+
+  claim @history(thread) == before.history_at(thread, now)
+  claim @state(thread).has_raised_if_late(was, late)
+  claim if late == 0 { @next_move(thread, now) == before.next_move(thread, now) }
+  claim if late > 0 and was.nesting < @max_nesting {
+    @state(thread).skip_height() == was.destination(late)
+  }
+
+  claim if late > 0 { @next_move(thread, now) == before.overdue_move(thread, now) }
+
+  if not @threads.at(thread.id).watchdogs.is_empty() and @is_thread_alive(thread) {
+    @threads.at(thread.id).raise_if_overdue(now)
+  }
+}
 
 // Makes moves until the caller has a part in one. It doesn't look at watchdogs' deadlines.
 fn Kernel.dispatch(edit self, thread: ThreadId, process: ProcessId, now: Duration) -> Step {

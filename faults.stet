@@ -6,7 +6,7 @@
 pub module
 must only panic explicitly
 
-part dispatch, proofs/moves, rules/kernel
+part dispatch, proofs/moves, rules/kernel, rules/step
 
 import idmap { Id, IdMap }
 import ./protocol
@@ -592,227 +592,77 @@ pub fn Kernel.reply(edit self, request: Request, answer: Answer, now: Duration) 
 // Moves the thread's dispatch on, and says what to do next. `now` is the time since any fixed
 // start, and mustn't go backward. If the thread is running and a watchdog on duty is late, this
 // first raises an `overdue` fault.
+//
+// Its claims are under the headings of README.md's "What's proved". rules/step.stet spells out the
+// long ones, in the same order.
 pub fn Kernel.step(edit self, thread: ThreadId, now: Duration) -> Step fails Refusal {
-  spec before = (old self).slots(thread)
-  spec was = (old self).state(thread)
-  spec was_alive = (old self).is_thread_alive(thread)
-  spec late = (old self).late_height(thread, now)
-  spec history = (old self).history_at(thread, now)
+  spec before = old self
+  spec was = before.state(thread)
+  spec was_alive = before.is_thread_alive(thread)
+  spec history = before.history_at(thread, now)
 
-  claim fails == not (old self).threads.has(thread.id)
-
-  // No frame is unwound until a handler has accepted the fault.
-  claim if @slots(thread) != before { (old self).state(thread).has_accepted_fault() }
-
-  // An unwind goes as far as the frame that accepted, and no further. Nothing else cleans up or
-  // lands.
-  claim if succeeds {
-    if was_alive and was.is_unwinding() {
-      @state(thread).has_unwound(was, result)
-    } else {
-      result is not :call_cleanup(_) | :land(_) | :decided(:superseded) | :cleanup_superseded
-        and not (was_alive and result is :thread_ended)
-    }
-  }
-
-  // No handler or cleanup starts or is cut short unless the step says so.
-  claim if succeeds and was_alive { @state(thread).has_told_what_runs(was, result) }
-  claim if succeeds and was_alive and was.is_unwinding() {
-    @state(thread).has_superseded_rightly(was, result)
-  }
-
-  // Only `answer` and `reply` put an answer in a fault's history.
+  // Unwinding: no frame goes until a handler has accepted, cleanups go once each and innermost
+  // first, and nothing that's running is cut short unless the step says so.
+  claim if @slots(thread) != before.slots(thread) { was.has_accepted_fault() }
   claim @history(thread).has_no_new_answer(history)
+  claim if succeeds { is_orderly(before.slots(thread), @slots(thread), result) }
+  claim if succeeds { @unwinds_to_acceptor(before, thread, result) }
+  claim if succeeds and was_alive { @state(thread).has_told_what_runs(was, result) }
+  claim if succeeds { @cuts_short_when_due(before, thread, result) }
+  claim if succeeds { @lets_run(before, thread, result) }
 
-  // Each fault is reported once, by `:decided`, and none is still open when its thread is done.
-  claim if succeeds { @state(thread).has_reported(history, result) }
-  claim if succeeds {
-    (result is :decided(_)) == (@state(thread).phase() is some(:reported(_)))
-  }
-
-  claim if succeeds and (@state(thread).nesting == 0 or result is :thread_ended | :process_ended) {
-    @history(thread).is_all_reported()
-  }
-
-  // A cleanup is called for exactly when its frame is unwound, and frames go innermost first.
-  claim if succeeds { is_orderly(before, @slots(thread), result) }
-
-  // A search asks the next in the chain who can answer, and notes each that it passes over.
-  // A late watchdog starts one. No other step changes an entry.
-  claim if succeeds {
-    if late > 0 {
-      @has_raised_overdue(old self, thread, now, result)
-    } else if (old self).next_move(thread, now) is some(move) {
-      @state(thread).has_made(move, was, result)
-    } else {
-      @history(thread).has_same_entries(was.history)
-        and result is not :call_handler(_, _) | :send(_) | :wait(_)
-    }
-  }
-
+  // Asking: a fault goes down the chain in order, and past any handler that's dead or late.
+  claim if succeeds { @asks_next_in_chain(before, thread, now, result) }
+  claim if succeeds { @asks_frames_in_order(before, thread, now, result) }
   claim if succeeds and result is :send(request) { @state(thread).awaited(thread) == some(request) }
+  claim if succeeds and result is :wait(deadline) { @is_waiting_until(thread, deadline, now) }
+  claim if succeeds { before.goes_past_dead_or_late(thread, now, result) }
 
-  // A debugger falls silent just when a step gives up waiting for it, with no sign of life since
-  // the request. No step ends a silence.
-  claim every process: ProcessId {
-    if @is_process_alive(process) {
-      @is_silent(process)
-        == ((old self).is_silent(process) or (old self).silences(thread, now, process))
-    }
-  }
+  // Ending: nesting beyond the limit ends the faulting process, and no other.
+  claim if succeeds and was.phase() is some(:decided(:too_deep)) { result is :decided(:too_deep) }
+  claim if succeeds { @ends_only_faulting_process(before, thread, now, result) }
+  claim if succeeds and was_alive { @ends_thread_only_as_told(thread, result) }
+  claim if succeeds { @tells_true_end(before, thread, result) }
+  claim if succeeds and result is :thread_ended { @slots(thread).is_empty() }
+  claim if succeeds and result is :thread_ended | :process_ended { @is_finished(thread) }
 
-  // One that has shown a sign of life since the request is never silenced by it.
-  claim if (old self).has_sign_of_life(thread) and @is_process_alive(was.process) {
-    @is_silent(was.process) == (old self).is_silent(was.process)
-  }
+  // Silent debuggers: one falls silent only with no sign of life since the request that it missed,
+  // and is then sent no more.
+  claim @silences_just_on_timeout(before, thread, now)
+  claim @never_silences_after_sign_of_life(before, thread)
+  claim if succeeds { @is_no_sign_of_life(before, thread, result) }
+  claim if succeeds { @sends_nothing_to_silent(before, thread, result) }
 
-  // There has been no sign of life since a new request, and a step is none.
-  claim if succeeds {
-    every other: ThreadId {
-      is_new = other == thread and result is :send(Request { role: :debugger, .. })
-      if @is_thread_alive(other) {
-        @has_sign_of_life(other) == (not is_new and (old self).has_sign_of_life(other))
-      }
-    }
-  }
-
-  // A silent debugger is sent no new request for that process.
-  claim if succeeds and result is :send(request) and request.role is :debugger {
-    not (old self).is_silent(was.process) and not @is_silent(was.process)
-  }
-
-  // An outside handler is never said to have timed out unless it was sent that fault.
-  claim if succeeds { @history(thread).times_out_only_sent(history, result) }
-
-  // The frames in line are asked from the innermost out, and all before the process handler. Only
-  // those inside the watchdog that the fault is sent to are skipped.
-  spec sent_to = if late > 0 { was.destination(late) } else { was.skip_height() }
-
-  claim if succeeds {
-    match result {
-      :call_handler(frame, _) => @state(thread).has_asked_next(was, frame, sent_to)
-      :send(request) => request.role is :debugger or was.has_no_frame_in_line()
-      :decided(:unhandled) => not was_alive or was.has_no_frame_in_line()
-      else => true
-    }
-  }
-
-  // Watchdogs are dropped, renewed and counted against just when they should be.
+  // Watchdogs: a voice can't get around one, loses no time to its debugger, and has the whole limit
+  // for each cleanup.
   claim if succeeds { @state(thread).has_kept_watch(was, now, result) }
-
-  // The thread's clock stands still from a request to its debugger to the next step that doesn't
-  // say to wait, and at no other time. A cleanup's time runs from the step that calls for it.
+  claim if succeeds and result is :run { @is_before_every_deadline(thread, now) }
+  claim if succeeds and result is :call_handler(_, _) { @skips_watched_handlers(before, thread) }
   claim if succeeds and was_alive { @state(thread).has_kept_time(was, now, result) }
-
-  // Waiting for its debugger never makes a thread overdue.
+  claim if succeeds and result is :call_cleanup(_) { @gives_whole_limits(before, thread, now) }
+  claim if succeeds { @raises_only_after_whole_limit(before, thread, now) }
+  claim if succeeds and result is :run { was.is_in_cleanup_or_in_time(now) }
   claim if succeeds and was_alive and result is not :wait(_) {
     @state(thread).has_lost_no_time(was, now)
   }
 
-  // A cleanup starts with the whole limit of every watchdog, and no deadline is moved for it.
-  claim if succeeds and result is :call_cleanup(_) {
-    @state(thread).has_whole_limits(now) and @watches(thread).is_prefix_of(was.watches())
-  }
+  // Records: each fault is reported once, and never says that a handler timed out unless it was
+  // sent that fault.
+  claim if succeeds { @state(thread).has_reported(history, result) }
+  claim if succeeds { @has_record_just_if_decided(thread, result) }
+  claim if succeeds { @has_reported_all_if_done(thread, result) }
+  claim if succeeds { @history(thread).times_out_only_sent(history, result) }
 
-  // It isn't overdue until it has had that, and code that runs with no cleanup has no extra time.
-  claim if succeeds
-      and @history(thread).accounts.last() is some(raised)
-      and @history(thread).accounts.size > was.history.accounts.size {
-    raised.overdue_for > 0 and was.have_cleanups_had_limit(raised.overdue_for, now)
-  }
-
-  claim if succeeds and result is :run { was.is_in_cleanup_or_in_time(now) }
-
-  // A voice isn't left running at or past the deadline of a watchdog on duty.
-  claim if succeeds and result is :run {
-    every watch in @watches(thread) {
-      now < @state(thread).deadline_of(watch) or not @state(thread).is_in_line(watch.height)
-    }
-  }
-
-  // Nor is its handler offered a watchdog's overdue fault, or one beyond its allowance. That's so
-  // for the first frame that's asked, and the search only goes outward from there.
-  claim if succeeds and result is :call_handler(_, _) {
-    asked = @state(thread).last_asked()
-    overdue_for = @state(thread).overdue_height()
-    (overdue_for == 0 or asked <= overdue_for)
-      and if was.is_before_frames() {
-        every watch in was.watches() {
-          asked <= watch.height or watch.faults_left > 0 or not was.is_in_line(watch.height)
-        }
-      } else {
-        asked < was.last_asked()
-      }
-  }
-
-  // A thread that ends has no frames left. It ends in no other way, except with its process.
-  claim if succeeds and result is :thread_ended { @slots(thread).is_empty() }
-  claim if succeeds and (old self).is_thread_alive(thread) {
-    result is not :process_ended | :decided(:process_ended)
-      and @is_thread_alive(thread)
-        == (result is not :thread_ended | :decided(:unhandled | :too_deep))
-  }
-
-  // A step never takes a thread's end for its process's, or the other way round.
-  claim if succeeds { @tells_true_end(old self, thread, result) }
-  claim if succeeds and result is :thread_ended | :process_ended { @is_finished(thread) }
-
-  // A thread goes on from a fault only if a handler said to resume. Whatever is called for may run.
-  claim if succeeds { @lets_run(old self, thread, result) }
-
-  // Nobody waits for a handler that is dead or late.
-  claim if succeeds and result is :wait(deadline) {
-    @state(thread).phase() is some(:waiting(wait))
-      and wait.deadline == deadline
-      and now < deadline
-      and @is_thread_alive(wait.server)
-  }
-
-  // The fault goes on to someone later in the chain, unless there's nobody left.
-  claim if succeeds and (old self).overdue_role(thread, now) is some(role) {
-    match result {
-      :call_handler(_, _) => role is :debugger
-      :send(request) => Int(request.role) > Int(role)
-      else => result is :decided(:unhandled)
-    }
-  }
-
-  // Nesting beyond the limit ends the faulting process, and nothing here ends or touches another.
-  claim if succeeds and (old self).state(thread).phase() is some(:decided(:too_deep)) {
-    result is :decided(:too_deep)
-  }
-
-  claim if succeeds {
-    every process: ProcessId {
-      if process == @state(thread).process and result is :decided(:unhandled | :too_deep) {
-        not @is_process_alive(process)
-      } else {
-        identical(@processes.get(process.id), (old self).process_after(thread, now, process))
-      }
-    }
-  }
-
-  claim @keeps_other_threads(old self, thread)
-
+  // Calls: a step touches no other thread, and needs nothing but the reserved stack.
+  claim fails == not before.threads.has(thread.id)
+  claim @keeps_other_threads(before, thread)
   claim never allocates
   claim never frees
   claim never panics except [next_fault_number, next_request_number]
   claim terminates
 
-  found = @threads.get(thread.id) else fail :no_such_thread
-  process = found.process
-  if not found.watchdogs.is_empty() and @is_thread_alive(thread) {
-    @threads.at(thread.id).raise_if_overdue(now)
-  }
-
-  prove @history(thread) == history
-  prove @state(thread).has_raised_if_late(was, late)
-  prove if late == 0 { @next_move(thread, now) == (old self).next_move(thread, now) }
-  prove if late > 0 and was.nesting < @max_nesting { @state(thread).skip_height() == sent_to }
-  prove if late > 0 {
-    @next_move(thread, now) == (old self).overdue_move(thread, now)
-  }
-
+  process = @threads.get(thread.id)?.process else fail :no_such_thread
+  @raise_if_overdue(thread, now)
   step = @dispatch(thread, process, now)
   proof lateness_is_fair(was, now)
   prove if was_alive and step is not :wait(_) { @state(thread).has_lost_no_time(was, now) } by {

@@ -44,12 +44,6 @@ proof fn moves_join(a: Kernel, b: Kernel, c: Kernel, thread: ThreadId, now: Dura
   }
 }
 
-spec fn Kernel.has_thread_of(self, before: Kernel, thread: ThreadId) -> Bool {
-  @threads.has(thread.id)
-    and before.threads.has(thread.id)
-    and @state(thread).process == before.state(thread).process
-}
-
 // What each lemma needs to know of the quiet moves from `a` to `b`, and the move from there to `c`.
 spec fn are_in_a_row(a: Kernel, b: Kernel, c: Kernel, thread: ThreadId) -> Bool {
   b.has_thread_of(a, thread)
@@ -269,15 +263,6 @@ spec fn Kernel.passes_onward(
       else => step is some(:decided(:unhandled))
     }
   }
-}
-
-spec fn Kernel.is_waiting_until(self, thread: ThreadId, deadline: Duration, now: Duration) -> Bool {
-  require @threads.has(thread.id)
-
-  @state(thread).phase() is some(:waiting(wait))
-    and wait.deadline == deadline
-    and now < deadline
-    and @is_thread_alive(wait.server)
 }
 
 spec fn Kernel.runs_rightly(self, before: Kernel, thread: ThreadId, step: Step?) -> Bool {
