@@ -2,6 +2,9 @@
 //
 // It runs none of its caller's code and reads no clock. Tell it what a thread does, and after a
 // fault call `step`, and do what that says, until the thread goes on or ends.
+//
+// Every public call is in this file. The claims on `Kernel` and on `step` are under the headings of
+// README.md's "What's proved", and `stet doc faults.stet --code` prints the calls without theirs.
 
 pub module
 must only panic explicitly
@@ -82,6 +85,7 @@ fn Process.note_timeout(edit self, wait: Wait, request_number: Size) {
   }
 }
 
+// The claims below say which calls may change each thing. Those calls' own claims say how.
 pub type Kernel {
   max_nesting: NestingLimit,
   processes: IdMap<Process>,
@@ -91,35 +95,21 @@ pub type Kernel {
   // Requests to debuggers are numbered from 1, since their times can't say which call came first.
   request_count: Size = 0,
 }
+  claim every pub method { @max_nesting == old @max_nesting }
   claim every thread in @threads.values { thread.max_nesting() == @max_nesting }
   claim every thread in @threads.values { thread.last_request <= @request_count }
   claim every process in @processes.values { process.last_sign_of_life <= @request_count }
 
-  // A refused call changes nothing.
-  claim every pub method {
-    if fails { identical(self, old self) }
+  // ---- Unwinding ----
+
+  // No other call puts a frame on a stack.
+  claim every pub method except [enter, enter_watchdog] {
+    every thread: ThreadId { @slots(thread).is_prefix_of((old self).slots(thread)) }
   }
 
-  claim every pub method { @max_nesting == old @max_nesting }
-  claim every pub method except [set_system_handler] { @system_handler == old @system_handler }
-
-  // No other call touches a thread. Each of these claims that it leaves all but one alone.
-  claim every pub method except [
-    add_thread,
-    remove_thread,
-    enter,
-    enter_watchdog,
-    leave,
-    raise,
-    answer,
-    finish_cleanup,
-    reply,
-    step,
-  ] { identical(@threads, old @threads) }
-
-  // No other call writes in a thread's history.
-  claim every pub method except [remove_thread, raise, answer, reply, step] {
-    every thread: ThreadId { @history(thread) == (old self).history(thread) }
+  // No other call takes a frame off a stack.
+  claim every pub method except [step, leave, remove_thread] {
+    every thread: ThreadId { (old self).slots(thread).is_prefix_of(@slots(thread)) }
   }
 
   // No other call starts or ends a handler or a cleanup.
@@ -127,10 +117,7 @@ pub type Kernel {
     every thread: ThreadId { @running(thread) == (old self).running(thread) }
   }
 
-  // No other call changes a watchdog.
-  claim every pub method except [remove_thread, enter_watchdog, leave, step] {
-    every thread: ThreadId { @watches(thread) == (old self).watches(thread) }
-  }
+  // ---- Asking ----
 
   // No other call changes who handles a live process's faults.
   claim every pub method except [set_debugger, set_process_handler, set_system_handler] {
@@ -141,28 +128,9 @@ pub type Kernel {
     }
   }
 
-  // No other call starts or ends a debugger's silence.
-  claim every pub method except [remove_process, set_debugger, reply, step] {
-    every process: ProcessId { @is_silent(process) == (old self).is_silent(process) }
-  }
+  claim every pub method except [set_system_handler] { @system_handler == old @system_handler }
 
-  // No other call is a sign of life, or sends a debugger a request.
-  claim every pub method except [set_debugger, reply, step] {
-    every thread: ThreadId {
-      if (old self).is_thread_alive(thread) and @is_thread_alive(thread) {
-        @has_sign_of_life(thread) == (old self).has_sign_of_life(thread)
-      }
-    }
-  }
-
-  // No other call stops, starts or sets a thread's clock.
-  claim every pub method except [step] {
-    every thread: ThreadId {
-      if @threads.has(thread.id) and (old self).threads.has(thread.id) {
-        @state(thread).clock == (old self).state(thread).clock
-      }
-    }
-  }
+  // ---- Ending ----
 
   // No other call ends a process.
   claim every pub method except [step, remove_process] {
@@ -195,15 +163,67 @@ pub type Kernel {
     }
   }
 
-  // No other call puts a frame on a stack.
-  claim every pub method except [enter, enter_watchdog] {
-    every thread: ThreadId { @slots(thread).is_prefix_of((old self).slots(thread)) }
+  // ---- Silent debuggers ----
+
+  // No other call starts or ends a debugger's silence.
+  claim every pub method except [remove_process, set_debugger, reply, step] {
+    every process: ProcessId { @is_silent(process) == (old self).is_silent(process) }
   }
 
-  // No other call takes a frame off a stack.
-  claim every pub method except [step, leave, remove_thread] {
-    every thread: ThreadId { (old self).slots(thread).is_prefix_of(@slots(thread)) }
+  // No other call is a sign of life, or sends a debugger a request.
+  claim every pub method except [set_debugger, reply, step] {
+    every thread: ThreadId {
+      if (old self).is_thread_alive(thread) and @is_thread_alive(thread) {
+        @has_sign_of_life(thread) == (old self).has_sign_of_life(thread)
+      }
+    }
   }
+
+  // ---- Watchdogs ----
+
+  // No other call changes a watchdog.
+  claim every pub method except [remove_thread, enter_watchdog, leave, step] {
+    every thread: ThreadId { @watches(thread) == (old self).watches(thread) }
+  }
+
+  // No other call stops, starts or sets a thread's clock.
+  claim every pub method except [step] {
+    every thread: ThreadId {
+      if @threads.has(thread.id) and (old self).threads.has(thread.id) {
+        @state(thread).clock == (old self).state(thread).clock
+      }
+    }
+  }
+
+  // ---- Records ----
+
+  // No other call writes in a thread's history.
+  claim every pub method except [remove_thread, raise, answer, reply, step] {
+    every thread: ThreadId { @history(thread) == (old self).history(thread) }
+  }
+
+  // ---- Calls ----
+
+  // A refused call changes nothing.
+  claim every pub method {
+    if fails { identical(self, old self) }
+  }
+
+  // No other call touches a thread. Each of these claims that it leaves all but one alone.
+  claim every pub method except [
+    add_thread,
+    remove_thread,
+    enter,
+    enter_watchdog,
+    leave,
+    raise,
+    answer,
+    finish_cleanup,
+    reply,
+    step,
+  ] { identical(@threads, old @threads) }
+
+// ---- Processes and threads ----
 
 pub fn Kernel.new(max_nesting: NestingLimit = 4) -> Kernel {
   claim result.max_nesting == max_nesting and result.system_handler is none
@@ -281,6 +301,8 @@ pub fn Kernel.is_thread_alive(self, thread: ThreadId) -> Bool {
     and @is_process_alive(found.process)
 }
 
+// ---- Outside handlers ----
+
 // Each of these three sets a handler, or removes it if given none. A request that has already been
 // sent stays with the handler that it was sent to. Setting the debugger is a sign of life, even if
 // it's the same one: it ends a silence, and no earlier request can start one.
@@ -312,14 +334,7 @@ pub fn Kernel.set_system_handler(edit self, handler: OutsideHandler?) {
   @system_handler = handler
 }
 
-// Returns a thread's frames, outermost first, even if its process has ended.
-pub fn Kernel.frames(self, thread: ThreadId) -> List<Frame> fails Refusal {
-  claim succeeds == @threads.has(thread.id)
-  claim if succeeds { result == @slots(thread).map(slot => slot.frame) }
-
-  found = @threads.get(thread.id) else fail :no_such_thread
-  found.stack.slots.map(slot => slot.frame)
-}
+// ---- Frames ----
 
 // The thread calls a function.
 pub fn Kernel.enter(edit self, thread: ThreadId, frame: Frame) fails Refusal {
@@ -374,31 +389,6 @@ pub fn Kernel.enter_watchdog(
   @threads.at(thread.id).enter_watchdog(frame, watchdog, now)
 }
 
-// The calls from here to `step` use no heap. They don't recurse either, since `never panics`
-// refuses any recursion, however shallow.
-
-// Returns the earliest deadline among the thread's watchdogs on duty, which is when to interrupt it
-// and call `step`. It's none if there are none, or the thread is stopped or has ended.
-pub fn Kernel.next_deadline(self, thread: ThreadId) -> Duration? fails Refusal {
-  claim succeeds == @threads.has(thread.id)
-  claim if succeeds {
-    is_earliest(
-      @watches(thread),
-      result,
-      watch => @is_running(thread) and @state(thread).is_in_line(watch.height),
-      watch => @state(thread).deadline_of(watch),
-    )
-  }
-
-  claim never allocates
-  claim never frees
-  claim never panics
-  claim terminates
-
-  found = @threads.get(thread.id) else fail :no_such_thread
-  if @is_thread_alive(thread) { found.next_deadline() } else { none }
-}
-
 // The thread returns from a function. If the frame has a cleanup, run that next, as ordinary code.
 pub fn Kernel.leave(edit self, thread: ThreadId) -> Frame fails Refusal {
   spec before = (old self).slots(thread)
@@ -427,6 +417,20 @@ pub fn Kernel.leave(edit self, thread: ThreadId) -> Frame fails Refusal {
   @check_alive(thread)
   @threads.at(thread.id).leave()
 }
+
+// Returns a thread's frames, outermost first, even if its process has ended.
+pub fn Kernel.frames(self, thread: ThreadId) -> List<Frame> fails Refusal {
+  claim succeeds == @threads.has(thread.id)
+  claim if succeeds { result == @slots(thread).map(slot => slot.frame) }
+
+  found = @threads.get(thread.id) else fail :no_such_thread
+  found.stack.slots.map(slot => slot.frame)
+}
+
+// ---- Dispatching a fault ----
+
+// These calls use no heap, and nor does `leave`. They don't recurse either, since `never panics`
+// refuses any recursion, however shallow.
 
 // The thread faults, in its own code, a handler or a cleanup, and is stopped. Call `step` next.
 pub fn Kernel.raise(edit self, thread: ThreadId, fault: Fault) fails Refusal {
@@ -460,6 +464,110 @@ pub fn Kernel.raise(edit self, thread: ThreadId, fault: Fault) fails Refusal {
 
   @check_alive(thread)
   @threads.at(thread.id).raise(fault)
+}
+
+// Moves the thread's dispatch on, and says what to do next. `now` is the time since any fixed
+// start, and mustn't go backward. If the thread is running and a watchdog on duty is late, this
+// first raises an `overdue` fault.
+//
+// rules/step.stet spells out the longer claims, in the same order.
+pub fn Kernel.step(edit self, thread: ThreadId, now: Duration) -> Step fails Refusal {
+  spec before = old self
+  spec was = before.state(thread)
+  spec was_alive = before.is_thread_alive(thread)
+  spec history = before.history_at(thread, now)
+
+  // Unwinding: no frame goes until a handler has accepted, cleanups go once each and innermost
+  // first, and nothing that's running is cut short unless the step says so.
+  claim if @slots(thread) != before.slots(thread) { was.has_accepted_fault() }
+  claim @history(thread).has_no_new_answer(history)
+  claim if succeeds { is_orderly(before.slots(thread), @slots(thread), result) }
+  claim if succeeds { @unwinds_to_acceptor(before, thread, result) }
+  claim if succeeds and was_alive { @state(thread).has_told_what_runs(was, result) }
+  claim if succeeds { @cuts_short_when_due(before, thread, result) }
+  claim if succeeds { @lets_run(before, thread, result) }
+
+  // Asking: a fault goes down the chain in order, and past any handler that's dead or late.
+  claim if succeeds { @asks_next_in_chain(before, thread, now, result) }
+  claim if succeeds { @asks_frames_in_order(before, thread, now, result) }
+  claim if succeeds and result is :send(request) { @state(thread).awaited(thread) == some(request) }
+  claim if succeeds and result is :wait(deadline) { @is_waiting_until(thread, deadline, now) }
+  claim if succeeds { before.goes_past_dead_or_late(thread, now, result) }
+
+  // Ending: nesting beyond the limit ends the faulting process, and no other.
+  claim if succeeds and was.phase() is some(:decided(:too_deep)) { result is :decided(:too_deep) }
+  claim if succeeds { @ends_only_faulting_process(before, thread, now, result) }
+  claim if succeeds and was_alive { @ends_thread_only_as_told(thread, result) }
+  claim if succeeds { @tells_true_end(before, thread, result) }
+  claim if succeeds and result is :thread_ended { @slots(thread).is_empty() }
+  claim if succeeds and result is :thread_ended | :process_ended { @is_finished(thread) }
+
+  // Silent debuggers: one falls silent only with no sign of life since the request that it missed,
+  // and is then sent no more.
+  claim @silences_just_on_timeout(before, thread, now)
+  claim @never_silences_after_sign_of_life(before, thread)
+  claim if succeeds { @is_no_sign_of_life(before, thread, result) }
+  claim if succeeds { @sends_nothing_to_silent(before, thread, result) }
+
+  // Watchdogs: a voice can't get around one, loses no time to its debugger, and has the whole limit
+  // for each cleanup.
+  claim if succeeds { @state(thread).has_kept_watch(was, now, result) }
+  claim if succeeds and result is :run { @is_before_every_deadline(thread, now) }
+  claim if succeeds and result is :call_handler(_, _) { @skips_watched_handlers(before, thread) }
+  claim if succeeds and was_alive { @state(thread).has_kept_time(was, now, result) }
+  claim if succeeds and result is :call_cleanup(_) { @gives_whole_limits(before, thread, now) }
+  claim if succeeds { @raises_only_after_whole_limit(before, thread, now) }
+  claim if succeeds and result is :run { was.is_in_cleanup_or_in_time(now) }
+  claim if succeeds and was_alive and result is not :wait(_) {
+    @state(thread).has_lost_no_time(was, now)
+  }
+
+  // Records: each fault is reported once, and never says that a handler timed out unless it was
+  // sent that fault.
+  claim if succeeds { @state(thread).has_reported(history, result) }
+  claim if succeeds { @has_record_just_if_decided(thread, result) }
+  claim if succeeds { @has_reported_all_if_done(thread, result) }
+  claim if succeeds { @history(thread).times_out_only_sent(history, result) }
+
+  // Calls: a step touches no other thread, and needs nothing but the reserved stack.
+  claim fails == not before.threads.has(thread.id)
+  claim @keeps_other_threads(before, thread)
+  claim never allocates
+  claim never frees
+  claim never panics except [next_fault_number, next_request_number]
+  claim terminates
+
+  process = @threads.get(thread.id)?.process else fail :no_such_thread
+  @raise_if_overdue(thread, now)
+  step = @dispatch(thread, process, now)
+  proof lateness_is_fair(was, now)
+  prove if was_alive and step is not :wait(_) { @state(thread).has_lost_no_time(was, now) } by {
+    wait_costs_nothing(was, @state(thread), now, step)
+  }
+
+  step
+}
+
+// Returns the earliest deadline among the thread's watchdogs on duty, which is when to interrupt it
+// and call `step`. It's none if there are none, or the thread is stopped or has ended.
+pub fn Kernel.next_deadline(self, thread: ThreadId) -> Duration? fails Refusal {
+  claim succeeds == @threads.has(thread.id)
+  claim if succeeds {
+    is_earliest(
+      @watches(thread),
+      result,
+      watch => @is_running(thread) and @state(thread).is_in_line(watch.height),
+      watch => @state(thread).deadline_of(watch),
+    )
+  }
+
+  claim never allocates
+  claim never frees
+  claim never panics
+  claim terminates
+
+  found = @threads.get(thread.id) else fail :no_such_thread
+  if @is_thread_alive(thread) { found.next_deadline() } else { none }
 }
 
 // Returns the watchdog that the running handler's fault was sent to, if any, as its record will.
@@ -589,88 +697,7 @@ pub fn Kernel.reply(edit self, request: Request, answer: Answer, now: Duration) 
   if found.is_debugged_by(request.role, request.server) { found.note_sign_of_life(@request_count) }
 }
 
-// Moves the thread's dispatch on, and says what to do next. `now` is the time since any fixed
-// start, and mustn't go backward. If the thread is running and a watchdog on duty is late, this
-// first raises an `overdue` fault.
-//
-// Its claims are under the headings of README.md's "What's proved". rules/step.stet spells out the
-// long ones, in the same order.
-pub fn Kernel.step(edit self, thread: ThreadId, now: Duration) -> Step fails Refusal {
-  spec before = old self
-  spec was = before.state(thread)
-  spec was_alive = before.is_thread_alive(thread)
-  spec history = before.history_at(thread, now)
-
-  // Unwinding: no frame goes until a handler has accepted, cleanups go once each and innermost
-  // first, and nothing that's running is cut short unless the step says so.
-  claim if @slots(thread) != before.slots(thread) { was.has_accepted_fault() }
-  claim @history(thread).has_no_new_answer(history)
-  claim if succeeds { is_orderly(before.slots(thread), @slots(thread), result) }
-  claim if succeeds { @unwinds_to_acceptor(before, thread, result) }
-  claim if succeeds and was_alive { @state(thread).has_told_what_runs(was, result) }
-  claim if succeeds { @cuts_short_when_due(before, thread, result) }
-  claim if succeeds { @lets_run(before, thread, result) }
-
-  // Asking: a fault goes down the chain in order, and past any handler that's dead or late.
-  claim if succeeds { @asks_next_in_chain(before, thread, now, result) }
-  claim if succeeds { @asks_frames_in_order(before, thread, now, result) }
-  claim if succeeds and result is :send(request) { @state(thread).awaited(thread) == some(request) }
-  claim if succeeds and result is :wait(deadline) { @is_waiting_until(thread, deadline, now) }
-  claim if succeeds { before.goes_past_dead_or_late(thread, now, result) }
-
-  // Ending: nesting beyond the limit ends the faulting process, and no other.
-  claim if succeeds and was.phase() is some(:decided(:too_deep)) { result is :decided(:too_deep) }
-  claim if succeeds { @ends_only_faulting_process(before, thread, now, result) }
-  claim if succeeds and was_alive { @ends_thread_only_as_told(thread, result) }
-  claim if succeeds { @tells_true_end(before, thread, result) }
-  claim if succeeds and result is :thread_ended { @slots(thread).is_empty() }
-  claim if succeeds and result is :thread_ended | :process_ended { @is_finished(thread) }
-
-  // Silent debuggers: one falls silent only with no sign of life since the request that it missed,
-  // and is then sent no more.
-  claim @silences_just_on_timeout(before, thread, now)
-  claim @never_silences_after_sign_of_life(before, thread)
-  claim if succeeds { @is_no_sign_of_life(before, thread, result) }
-  claim if succeeds { @sends_nothing_to_silent(before, thread, result) }
-
-  // Watchdogs: a voice can't get around one, loses no time to its debugger, and has the whole limit
-  // for each cleanup.
-  claim if succeeds { @state(thread).has_kept_watch(was, now, result) }
-  claim if succeeds and result is :run { @is_before_every_deadline(thread, now) }
-  claim if succeeds and result is :call_handler(_, _) { @skips_watched_handlers(before, thread) }
-  claim if succeeds and was_alive { @state(thread).has_kept_time(was, now, result) }
-  claim if succeeds and result is :call_cleanup(_) { @gives_whole_limits(before, thread, now) }
-  claim if succeeds { @raises_only_after_whole_limit(before, thread, now) }
-  claim if succeeds and result is :run { was.is_in_cleanup_or_in_time(now) }
-  claim if succeeds and was_alive and result is not :wait(_) {
-    @state(thread).has_lost_no_time(was, now)
-  }
-
-  // Records: each fault is reported once, and never says that a handler timed out unless it was
-  // sent that fault.
-  claim if succeeds { @state(thread).has_reported(history, result) }
-  claim if succeeds { @has_record_just_if_decided(thread, result) }
-  claim if succeeds { @has_reported_all_if_done(thread, result) }
-  claim if succeeds { @history(thread).times_out_only_sent(history, result) }
-
-  // Calls: a step touches no other thread, and needs nothing but the reserved stack.
-  claim fails == not before.threads.has(thread.id)
-  claim @keeps_other_threads(before, thread)
-  claim never allocates
-  claim never frees
-  claim never panics except [next_fault_number, next_request_number]
-  claim terminates
-
-  process = @threads.get(thread.id)?.process else fail :no_such_thread
-  @raise_if_overdue(thread, now)
-  step = @dispatch(thread, process, now)
-  proof lateness_is_fair(was, now)
-  prove if was_alive and step is not :wait(_) { @state(thread).has_lost_no_time(was, now) } by {
-    wait_costs_nothing(was, @state(thread), now, step)
-  }
-
-  step
-}
+// ---- Records ----
 
 // Returns the record of a fault. Call it when `step` says `:decided`, and before the thread's next
 // step. It's a call of its own because it allocates, which dispatch never does.
@@ -691,6 +718,8 @@ pub fn Kernel.record(self, thread: ThreadId) -> Record fails Refusal {
   found = @threads.get(thread.id) else fail :no_such_thread
   found.record()
 }
+
+// ---- Refusing an id that's unknown or has ended ----
 
 fn Kernel.live_process(self, process: ProcessId) -> edit Process fails Refusal {
   edit found = @processes.get(process.id) else fail :no_such_process
