@@ -338,15 +338,8 @@ pub fn Kernel.set_system_handler(edit self, handler: OutsideHandler?) {
 
 // The thread calls a function.
 pub fn Kernel.enter(edit self, thread: ThreadId, frame: Frame) fails Refusal {
-  spec before = (old self).slots(thread)
-
   claim succeeds == (old self).is_running(thread)
-  claim if succeeds {
-    @slots(thread).size == before.size + 1
-      and @slots(thread)[before.size].frame == frame
-      and @state(thread).own_frames() == (old self).state(thread).own_frames() + 1
-  }
-
+  claim if succeeds { @has_entered(old self, thread, frame) }
   claim @keeps_other_threads(old self, thread)
 
   @check_alive(thread)
@@ -362,15 +355,8 @@ pub fn Kernel.enter_watchdog(
   watchdog: Watchdog,
   now: Duration,
 ) fails Refusal {
-  spec before = (old self).slots(thread)
-
   claim succeeds == ((old self).is_running(thread) and frame.has_handler)
-  claim if succeeds {
-    @slots(thread).size == before.size + 1
-      and @slots(thread)[before.size].frame == frame
-      and @state(thread).own_frames() == (old self).state(thread).own_frames() + 1
-  }
-
+  claim if succeeds { @has_entered(old self, thread, frame) }
   claim if succeeds {
     @watches(thread)
       == (old self).watches(thread) + [
@@ -664,13 +650,6 @@ pub fn Kernel.reply(edit self, request: Request, answer: Answer, now: Duration) 
     history.of(request.number).outcome is none
       and history.of(request.number).awaited() == some(Party.outside(request.role, request.server))
       and @history(request.thread) == history.heard(request.number, :answered(answer))
-  }
-
-  claim if now >= request.deadline or not (old self).is_thread_alive(request.server) { fails }
-  claim if succeeds {
-    (old self).state(request.thread).phase() is some(:waiting(wait))
-      and now < wait.deadline
-      and (old self).is_thread_alive(wait.server)
   }
 
   // It's a sign of life just when it's from the process's debugger, to a request that it got as

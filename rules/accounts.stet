@@ -40,7 +40,8 @@ pub spec fn Thread.has_unwound(self, before: Thread, step: Step?) -> Bool {
 // The request that the thread is waiting to have answered. `id` is its own.
 pub spec fn Thread.awaited(self, id: ThreadId) -> Request? {
   some(:waiting(wait)) = @phase() else return none
-  @top().request(id, wait)
+  Wait { role, server, deadline } = wait
+  Request { thread: id, number: @top().number, fault: @top().fault, role, server, deadline }
 }
 
 pub spec fn Thread.has_changed_only_newest(self, before: Thread) -> Bool {
