@@ -62,6 +62,7 @@ fn Kernel.advance(edit self, thread: ThreadId, process: ProcessId, now: Duration
   }
 }
 
+// Sends the fault to an outside handler, or returns none if it passes onward at once.
 fn Kernel.offer(
   edit self,
   thread: ThreadId,
@@ -75,11 +76,16 @@ fn Kernel.offer(
 
   claim @has_moved(old self, thread, now, result)
 
-  handler = @handler_for(process, role)
-  is_server_alive = handler is some(found) and @is_thread_alive(found.server)
-  is_silent = role is :debugger and @processes.at(process.id).is_debugger_silent
-  step = @threads.at(thread.id)
-    .offer(thread, role, handler, is_server_alive, is_silent, edit @request_count, now)
+  var step: Step? = none
+  match @handler_for(process, role) {
+    none => @threads.at(thread.id).skip_unset(role)
+    some(handler) => if @reason_to_skip(thread, process, role, handler.server) is some(reply) {
+      @threads.at(thread.id).skip(role, Turn { server: handler.server, reply })
+    } else {
+      if role is :debugger { @stamp_request(thread) }
+      step = :send(@threads.at(thread.id).ask_outside(thread, role, handler, now))
+    }
+  }
 
   proof same_line_same_skip((old self).state(thread), @state(thread))
   prove @has_same_chain(old self, thread)
@@ -88,6 +94,29 @@ fn Kernel.offer(
   step
 }
 
+// Why this server can't be asked about the thread's fault, or none if it can.
+fn Kernel.reason_to_skip(
+  self,
+  thread: ThreadId,
+  process: ProcessId,
+  role: Role,
+  server: ThreadId,
+) -> Reply? {
+  require @processes.has(process.id)
+
+  if server == thread { return :own_fault }
+  if not @is_thread_alive(server) { return :died }
+  if @processes.at(process.id).is_silent(role) { :silent } else { none }
+}
+
+fn Kernel.stamp_request(edit self, thread: ThreadId) {
+  require @threads.has(thread.id)
+
+  @latest_stamp = @latest_stamp.next()
+  @threads.at(thread.id).set_stamp(@latest_stamp)
+}
+
+// Goes on waiting, or returns none if the handler is dead or late and the fault passes onward.
 fn Kernel.check_wait(
   edit self,
   thread: ThreadId,
@@ -101,11 +130,14 @@ fn Kernel.check_wait(
 
   claim @has_moved(old self, thread, now, result)
 
-  is_server_alive = @is_thread_alive(wait.server)
-  step = @threads.at(thread.id).check_wait(wait, is_server_alive, now)
-  has_timed_out = step is none and is_server_alive
-  if has_timed_out {
-    @processes.at(process.id).note_timeout(wait, @threads.at(thread.id).last_request)
+  var step: Step? = none
+  if not @is_thread_alive(wait.server) {
+    @threads.at(thread.id).stop_waiting(wait, :died)
+  } else if now >= wait.deadline {
+    @threads.at(thread.id).stop_waiting(wait, :timed_out)
+    @processes.at(process.id).note_timeout(wait, @threads.at(thread.id).stamp)
+  } else {
+    step = :wait(wait.deadline)
   }
 
   proof same_line_same_skip((old self).state(thread), @state(thread))

@@ -12,6 +12,7 @@ must only panic explicitly
 part dispatch, proofs/moves, rules/kernel, rules/step
 
 import idmap { Id, IdMap }
+import ./process { Process, Stamp }
 import ./protocol
 import ./record
 import ./rules/history { History }
@@ -20,8 +21,8 @@ import ./rules/search {
 }
 import ./stack { Slot }
 import ./thread {
-  Called, Dispatch, Phase, Thread, Wait, Watch, are_kept_up_to, is_earliest, is_one_more,
-  is_orderly, next_fault_number, next_request_number, lateness_is_fair, wait_costs_nothing,
+  Called, Dispatch, Phase, Thread, Turn, Wait, Watch, are_kept_up_to, is_earliest, is_one_more,
+  is_orderly, next_fault_number, lateness_is_fair, wait_costs_nothing,
 }
 
 pub type Allowance = protocol.Allowance
@@ -59,46 +60,18 @@ ThreadId is Shown {
   fn text(self) -> Text { "thread {@id.number()}" }
 }
 
-type Process {
-  has_ended: Bool = false,
-  debugger: OutsideHandler? = none,
-  is_debugger_silent: Bool = false,  // It has timed out, and isn't asked until it's back.
-  last_sign_of_life: Size = 0,  // The kernel's `request_count` at its debugger's last sign of life.
-  handler: OutsideHandler? = none,
-}
-
-// Whether a server that was asked in this role was asked as the debugger, and still is that.
-fn Process.is_debugged_by(self, role: Role, server: ThreadId) -> Bool {
-  role is :debugger and @debugger?.server == some(server)
-}
-
-// Ends the debugger's silence. None of the requests that have been sent so far can start another.
-fn Process.note_sign_of_life(edit self, request_count: Size) {
-  @is_debugger_silent = false
-  @last_sign_of_life = request_count
-}
-
-// Silences the debugger, if the request was to it and it has shown no sign of life since.
-fn Process.note_timeout(edit self, wait: Wait, request_number: Size) {
-  if @is_debugged_by(wait.role, wait.server) and @last_sign_of_life < request_number {
-    @is_debugger_silent = true
-  }
-}
-
 // The claims below say which calls may change each thing. Those calls' own claims say how.
 pub type Kernel {
   max_nesting: NestingLimit,
   processes: IdMap<Process>,
   threads: IdMap<Thread>,
   system_handler: OutsideHandler? = none,
-
-  // Requests to debuggers are numbered from 1, since their times can't say which call came first.
-  request_count: Size = 0,
+  latest_stamp: Stamp = Stamp.before_any(),
 }
   claim every pub method { @max_nesting == old @max_nesting }
   claim every thread in @threads.values { thread.max_nesting() == @max_nesting }
-  claim every thread in @threads.values { thread.last_request <= @request_count }
-  claim every process in @processes.values { process.last_sign_of_life <= @request_count }
+  claim every thread in @threads.values { thread.stamp.place <= @latest_stamp.place }
+  claim every process in @processes.values { process.excused_up_to.place <= @latest_stamp.place }
 
   // ---- Unwinding ----
 
@@ -238,7 +211,7 @@ pub fn Kernel.add_process(edit self) -> ProcessId {
     @is_process_alive(process) == (process == result or (old self).is_process_alive(process))
   }
 
-  ProcessId { id: @processes.add(Process {}) }
+  ProcessId { id: @processes.add(Process.new()) }
 }
 
 // Kills the process, if it hasn't ended, and forgets it. No cleanup runs. Its threads stay until
@@ -314,10 +287,8 @@ pub fn Kernel.set_debugger(edit self, process: ProcessId, handler: OutsideHandle
     @has_ended_silence(old self, process) and @has_shown_life(old self, process)
   }
 
-  request_count = @request_count
-  edit found = @live_process(process)
-  found.debugger = handler
-  found.note_sign_of_life(request_count)
+  latest = @latest_stamp
+  @live_process(process).set_debugger(handler, latest)
 }
 
 pub fn Kernel.set_process_handler(edit self, process: ProcessId, handler: OutsideHandler?)
@@ -520,7 +491,7 @@ pub fn Kernel.step(edit self, thread: ThreadId, now: Duration) -> Step fails Ref
   claim @keeps_other_threads(before, thread)
   claim never allocates
   claim never frees
-  claim never panics except [next_fault_number, next_request_number]
+  claim never panics except [next_fault_number, Stamp.next]
   claim terminates
 
   process = @threads.get(thread.id)?.process else fail :no_such_thread
@@ -672,8 +643,7 @@ pub fn Kernel.reply(edit self, request: Request, answer: Answer, now: Duration) 
   if now >= request.deadline or not @is_thread_alive(request.server) { fail :not_awaited }
   process = @threads.at(request.thread.id).process
   @threads.at(request.thread.id).reply(request, answer)
-  edit found = @processes.at(process.id)
-  if found.is_debugged_by(request.role, request.server) { found.note_sign_of_life(@request_count) }
+  @processes.at(process.id).note_reply(request, @latest_stamp)
 }
 
 // ---- Records ----

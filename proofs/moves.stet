@@ -23,7 +23,7 @@ spec fn Kernel.has_moved(
     and @tells_rightly(before, thread, step)
     and @state(thread).has_kept_watch(before.state(thread), now, step)
     and @times_rightly(before, thread, now, step)
-    and @numbers_rightly(before, thread, step)
+    and @stamps_rightly(before, thread, step)
     and (step is not none or @state(thread).moves_left() < before.state(thread).moves_left())
 }
 
@@ -326,14 +326,13 @@ proof fn timing_joins(
   claim c.times_rightly(a, thread, now, step)
 }
 
-// Only a request to a debugger is numbered, and its number is a new one.
-spec fn Kernel.numbers_rightly(self, before: Kernel, thread: ThreadId, step: Step?) -> Bool {
+// Only a request to a debugger is stamped, and its stamp is a new one.
+spec fn Kernel.stamps_rightly(self, before: Kernel, thread: ThreadId, step: Step?) -> Bool {
   require @has_thread_of(before, thread)
 
   if step is some(:send(Request { role: :debugger, .. })) {
-    @request_count > before.request_count and @state(thread).last_request == @request_count
+    @latest_stamp.place > before.latest_stamp.place and @state(thread).stamp == @latest_stamp
   } else {
-    @request_count == before.request_count
-      and @state(thread).last_request == before.state(thread).last_request
+    @latest_stamp == before.latest_stamp and @state(thread).stamp == before.state(thread).stamp
   }
 }

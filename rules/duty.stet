@@ -80,7 +80,7 @@ pub spec fn Thread.has_raised_if_late(self, before: Thread, late: Int) -> Bool {
     and @spent_height() == before.spent_height()
     and @watches() == before.watches()
     and @clock == before.clock
-    and @last_request == before.last_request
+    and @stamp == before.stamp
     and every height in 1..=@stack.slots.size { @is_in_line(height) == before.is_in_line(height) }
 }
 
