@@ -2,9 +2,7 @@
 
 import random
 import ../faults { Answer, Frame, Step }
-import ./helpers { Rig, cleanup, crash, handler }
-
-const reader = Frame { id: 1, has_handler: true }
+import ./helpers { Rig, cleanup, crash, handler, reader }
 
 // A voice's code enters some frames, and then faults or hangs.
 fn Rig.misbehave(edit self, edit rng: random.Rng, may_enter_cleanups: Bool) -> Step {

@@ -1,5 +1,5 @@
 import ../faults { Fault, Landing, OutsideHandler }
-import ./helpers { Rig, both, crash, handler, sent }
+import ./helpers { Rig, both, crash, handler, overdue, sent }
 
 test "an overflow of a very deep stack is searched, recorded and unwound in full" {
   depth = 100_000
@@ -44,7 +44,7 @@ test "the longest timeout doesn't wrap around into the past" {
 
 test "a new thread or process isn't mistaken for the one whose place it took" {
   var rig = Rig([])
-  server_process = rig.attach(:debugger)
+  server_process = rig.attach(:debugger).process
   request = sent(rig.raise())
   rig.kernel.remove_process(server_process)
   rig.kernel.remove_thread(request.server)
@@ -52,7 +52,7 @@ test "a new thread or process isn't mistaken for the one whose place it took" {
 
   expect rig.reply(request, :resume) fails :not_awaited
   expect rig.step() == :decided(:unhandled)
-  expect rig.record() == "fault 1, bad_access at 0x10: debugger died; unhandled"
+  expect rig.record() == "fault 1, bad_access at 0x5: debugger died; unhandled"
   expect rig.kernel.remove_process(server_process) fails :no_such_process
   expect rig.kernel.remove_thread(request.server) fails :no_such_thread
   expect rig.kernel.raise(request.server, crash) fails :no_such_thread
@@ -73,7 +73,7 @@ test "a watchdog gets its thread back from under a very deep stack" {
 
   expect step == :call_handler(both(1), crash)
   rig.now = 1s
-  expect rig.step() == :call_handler(handler(0), Fault { cause: :overdue })
+  expect rig.step() == :call_handler(handler(0), overdue(0))
   expect rig.answer(:accept) == :decided(:accepted) and rig.step() == :decided(:superseded)
   step = rig.step()
   for id in reverse 1..depth + 1 {
@@ -91,7 +91,7 @@ test "of very many watchdogs that are late, the outermost is called, and the res
   for id in 0..count { rig.watch(both(u64(id)), 1ms * (count - id), 9) }
   expect rig.deadline() == 1ms
   rig.now = 1h
-  expect rig.step() == :call_handler(both(0), Fault { cause: :overdue })
+  expect rig.step() == :call_handler(both(0), overdue(0))
   _ = rig.answer(:accept)
   var step = rig.step()
   for id in reverse 1..count {

@@ -19,7 +19,7 @@ test "in a recursion, the unwind stops at the very call that accepted" {
   expect rig.raise() == :call_handler(both(7), crash)
   expect rig.answer(:pass) == :call_handler(both(7), crash)
   expect rig.answer(:accept) == :decided(:accepted)
-  expect rig.record() == "fault 1, bad_access at 0x10: frame 7 passed; frame 7 accepted; accepted"
+  expect rig.record() == "fault 1, bad_access at 0x5: frame 7 passed; frame 7 accepted; accepted"
   expect rig.step() == :call_cleanup(both(7))
   expect rig.finish_cleanup() == :land(Landing { frame: both(7), height: 3 })
 }

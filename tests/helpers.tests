@@ -3,8 +3,13 @@ import ../faults {
   Step, ThreadId, Timeout, Watchdog,
 }
 
-pub const crash = Fault { cause: :bad_access, address: 0x10 }
+pub const crash = Fault { cause: :bad_access, address: 5 }
 pub const second_crash = Fault { cause: :divide_by_zero, address: 0x20 }
+
+// The fault that a step raises for the watchdog whose frame has this id.
+pub fn overdue(id: u64) -> Fault { Fault { cause: :overdue, address: id } }
+
+pub const reader = Frame { id: 1, has_handler: true }
 
 pub fn plain(id: u64) -> Frame { Frame { id } }
 pub fn handler(id: u64) -> Frame { Frame { id, has_handler: true } }
@@ -33,17 +38,19 @@ pub fn Rig.watch(edit self, frame: Frame, limit: Timeout, allowance: Allowance) 
   @kernel.enter_watchdog(@thread, frame, Watchdog { limit, allowance }, @now)
 }
 
-// Sets an outside handler that has a second to answer, and returns the new process that serves it.
-pub fn Rig.attach(edit self, role: Role) -> ProcessId {
+// An outside handler, and the process of its own that serves it.
+pub data Service { process: ProcessId, handler: OutsideHandler }
+
+pub fn Rig.attach(edit self, role: Role, timeout: Timeout = 1s) -> Service {
   process = @kernel.add_process()
-  outside = OutsideHandler { server: @kernel.add_thread(process), timeout: 1s }
+  outside = OutsideHandler { server: @kernel.add_thread(process), timeout }
   match role {
     :debugger => @kernel.set_debugger(@process, outside)
     :process_handler => @kernel.set_process_handler(@process, outside)
     :system_handler => @kernel.set_system_handler(outside)
   }
 
-  process
+  Service { process, handler: outside }
 }
 
 pub fn sent(step: Step) -> Request {

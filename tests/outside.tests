@@ -61,7 +61,7 @@ test "a handler that doesn't answer passes the fault onward at its deadline" {
 
 test "a handler that dies passes the fault onward at once, and isn't sent the next" {
   var rig = Rig([handler(1)])
-  server = rig.attach(:debugger)
+  server = rig.attach(:debugger).process
   request = sent(rig.raise())
   rig.kernel.remove_process(server)
   expect rig.reply(request, :accept) fails :not_awaited
@@ -73,7 +73,7 @@ test "a handler that dies passes the fault onward at once, and isn't sent the ne
 
 test "an answer that came in time stands, even if its server then dies" {
   var rig = Rig([])
-  server = rig.attach(:process_handler)
+  server = rig.attach(:process_handler).process
   rig.kernel.reply(sent(rig.raise()), :resume, 0s)
   rig.kernel.remove_process(server)
   rig.now = 1h
@@ -94,7 +94,7 @@ test "a repeated answer isn't taken for that of the next fault" {
   _ = rig.attach(:debugger)
   first = sent(rig.raise())
   _ = rig.reply(first, :resume)
-  expect rig.record() == "fault 1, bad_access at 0x10: debugger resumed; resumed"
+  expect rig.record() == "fault 1, bad_access at 0x5: debugger resumed; resumed"
   expect rig.step() == :resume
   _ = sent(rig.raise())
   expect rig.reply(first, :resume) fails :not_awaited
@@ -109,7 +109,7 @@ test "a thread isn't asked about its own fault" {
 
 test "two threads that wait for each other are freed by the deadline" {
   var rig = Rig([handler(1)])
-  other_process = rig.attach(:debugger)
+  other_process = rig.attach(:debugger).process
   rig.kernel.set_debugger(other_process, OutsideHandler { server: rig.thread, timeout: 2s })
   other = sent(rig.raise()).server
   rig.kernel.raise(other, second_crash)

@@ -4,7 +4,7 @@ import ./helpers { Rig, both, cleanup, crash, handler, second_crash, sent }
 test "a record says who was asked and what they answered, in order" {
   var rig = Rig([handler(1), cleanup(2), both(3)])
   _ = rig.attach(:debugger)
-  dying = rig.attach(:process_handler)
+  dying = rig.attach(:process_handler).process
   _ = rig.attach(:system_handler)
 
   debugger = sent(rig.raise())
@@ -47,7 +47,7 @@ test "a nested fault and the one that it supersedes each have a record" {
 
   expect rig.step() == :decided(:superseded)
   expect rig.record()
-    == "fault 1, bad_access at 0x10: frame 3 passed; frame 2 was interrupted; superseded"
+    == "fault 1, bad_access at 0x5: frame 3 passed; frame 2 was interrupted; superseded"
 }
 
 test "the fault that goes too deep has a record, and so do those under it" {
@@ -56,19 +56,19 @@ test "the fault that goes too deep has a record, and so do those under it" {
   _ = rig.raise(second_crash)
   expect rig.record() == "fault 2 (during fault 1), divide_by_zero at 0x20: too_deep"
   _ = rig.step()
-  expect rig.record() == "fault 1, bad_access at 0x10: frame 1 was interrupted; process_ended"
+  expect rig.record() == "fault 1, bad_access at 0x5: frame 1 was interrupted; process_ended"
 }
 
 test "a record names the handlers that couldn't answer" {
   var rig = Rig([])
-  rig.kernel.remove_process(rig.attach(:debugger))
+  rig.kernel.remove_process(rig.attach(:debugger).process)
   rig.kernel.set_process_handler(rig.process, OutsideHandler { server: rig.thread, timeout: 1s })
   _ = rig.attach(:system_handler)
   _ = rig.raise()
   rig.kernel.remove_process(rig.process)
   _ = rig.step()
   expect rig.record()
-    == "fault 1, bad_access at 0x10: debugger died; "
+    == "fault 1, bad_access at 0x5: debugger died; "
       + "process_handler was the faulting thread; system_handler was interrupted; process_ended"
 }
 

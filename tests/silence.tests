@@ -1,10 +1,6 @@
 import random
-import ../faults {
-  Answer, Fault, Kernel, OutsideHandler, ProcessId, Request, Step, ThreadId, Watchdog,
-}
-import ./helpers { cleanup, handler, sent }
-
-const crash = Fault { cause: :bad_access, address: 5 }
+import ../faults { Answer, Kernel, OutsideHandler, ProcessId, Request, Step, ThreadId, Watchdog }
+import ./helpers { cleanup, crash, handler, overdue, sent }
 
 // Threads `a` and `b` are in one process, and its debugger is served from another.
 data Scene {
@@ -305,16 +301,15 @@ test "a watched voice that hangs, and whose cleanup hangs, waits for the debugge
   var scene = Scene.new()
   a = scene.a
   edit kernel = scene.kernel
-  overdue = Fault { cause: :overdue, address: 1 }
   _ = kernel.leave(a)
   kernel.enter_watchdog(a, handler(1), Watchdog { limit: 100ms, allowance: 2 }, 0ms)
   kernel.enter(a, cleanup(2))
-  expect sent(kernel.step(a, 100ms)).fault == overdue
-  expect kernel.step(a, 300ms) == :call_handler(handler(1), overdue)
+  expect sent(kernel.step(a, 100ms)).fault == overdue(1)
+  expect kernel.step(a, 300ms) == :call_handler(handler(1), overdue(1))
   kernel.answer(a, :accept)
   expect kernel.step(a, 300ms) == :decided(:accepted)
   expect kernel.step(a, 300ms) == :call_cleanup(cleanup(2))
-  expect kernel.step(a, 400ms) == :call_handler(handler(1), overdue)
+  expect kernel.step(a, 400ms) == :call_handler(handler(1), overdue(1))
   kernel.answer(a, :accept)
   expect kernel.step(a, 400ms) == :decided(:accepted)
   expect "{kernel.record(a)}"

@@ -1,12 +1,10 @@
 // Random voices under the reader's watchdog, timed by a bystander who owes nothing to the model.
 
 import random
-import ../faults { Answer, Fault, Frame, ProcessId, Request, Step }
-import ./helpers { Rig, crash, handler }
+import ../faults { Answer, Frame, ProcessId, Request, Step }
+import ./helpers { Rig, crash, handler, overdue, reader }
 
-const reader = Frame { id: 1, has_handler: true }
 const limit = 100ms
-const overdue = Fault { cause: :overdue, address: 1 }
 
 // How long the thread has really run: since the reader last gave it time, and since each of its
 // running handlers and cleanups was called. A handler's is none.
@@ -28,7 +26,7 @@ data Play {
 fn play(seed: u64, is_debugger_slow: Bool, nests_watchdogs: Bool) -> List<Sighting> {
   var rig = Rig([], 9)
   rig.watch(reader, limit, 30)
-  debugger = rig.attach(:debugger)
+  debugger = rig.attach(:debugger).process
   delays: random.Rng? = if is_debugger_slow { random.new(~seed) } else { none }
   var run = Play { rig, voice: random.new(seed), delays, debugger, nests_watchdogs }
   for _ in 0..400 {
@@ -57,7 +55,9 @@ fn Play.step(edit self) -> Step {
     :call_handler(_, _) => @tally.calls.push(none)
     :call_cleanup(_) => @tally.calls.push(0s)
     :decided(:superseded) | :cleanup_superseded => _ = @tally.calls.pop()
-    :decided(:resumed) => if @rig.kernel.record(@rig.thread).fault == overdue { @tally.voice = 0s }
+    :decided(:resumed) => if @rig.kernel.record(@rig.thread).fault == overdue(reader.id) {
+      @tally.voice = 0s
+    }
     else => {}
   }
 
@@ -78,7 +78,10 @@ fn Play.end_wait(edit self, request: Request, answer: Answer) {
   }
 
   @rig.now += 1ms * delays.below(1000)
-  @debugger = @rig.attach(:debugger)
+
+  // This debugger may now be dead, or about to fall silent. Later faults would then skip it, and so
+  // get other answers than in the play whose debugger answers at once.
+  @debugger = @rig.attach(:debugger).process
 }
 
 // The voice's code runs for a while, and then calls, faults, returns or is interrupted.
@@ -127,7 +130,10 @@ test "a voice fares just the same, however long its debugger takes" (seed: u64) 
 test "each cleanup has the whole limit, and no other code gains by it" (seed: u64) {
   for Sighting { step, time_left, tally } in play(seed, each(false, true), false) {
     cleanups = tally.calls.filter_map(call => call)
-    if step == :call_handler(reader, overdue) { expect cleanups.all(time => time >= limit) }
+    if step == :call_handler(reader, overdue(reader.id)) {
+      expect cleanups.all(time => time >= limit)
+    }
+
     left = time_left else continue
     expect cleanups.all(time => time + left >= limit)
     expect tally.voice + left == limit or cleanups.any(time => time + left == limit)

@@ -1,7 +1,5 @@
-import ../faults { Fault, Landing, NestingLimit, OutsideHandler, Role, Step, Timeout }
-import ./helpers { Rig, both, cleanup, handler, sent }
-
-const crash = Fault { cause: :bad_access, address: 5 }
+import ../faults { Landing, NestingLimit, Role, Step }
+import ./helpers { Rig, both, cleanup, crash, handler, overdue, sent }
 
 // The reader is frame 1, and a watchdog. It has called a voice, which is frame 2.
 fn speaking(max_nesting: NestingLimit = 4) -> Rig {
@@ -15,13 +13,6 @@ fn Rig.step_at(edit self, now: Duration) -> Step {
   @now = now
   @step()
 }
-
-fn Rig.debug(edit self, timeout: Timeout) {
-  server = @kernel.add_thread(@kernel.add_process())
-  @kernel.set_debugger(@process, OutsideHandler { server, timeout })
-}
-
-fn overdue(id: u64) -> Fault { Fault { cause: :overdue, address: id } }
 
 test "a watchdog that has been left is gone, even if another frame takes its place" {
   var rig = speaking()
@@ -46,7 +37,7 @@ test "a watchdog needs a handler, and running code to enter it" {
 test "a thread that's stopped or has ended has no deadline" {
   var rig = speaking()
   _ = rig.attach(:debugger)
-  request = sent(rig.raise(crash))
+  request = sent(rig.raise())
   expect rig.deadline() is none
   _ = rig.reply(request, :resume)
   expect rig.step() == :resume and rig.deadline() == 100ms
@@ -59,7 +50,7 @@ test "a watchdog is off duty while its handler runs, once it has passed, and unt
   rig.watch(handler(3), 30ms, 9)
   rig.enter(cleanup(4))
   expect rig.deadline() == 30ms
-  expect rig.raise(crash) == :call_handler(handler(3), crash) and rig.deadline() == 100ms
+  expect rig.raise() == :call_handler(handler(3), crash) and rig.deadline() == 100ms
   expect rig.answer(:pass) == :call_handler(both(2), crash) and rig.deadline() == 100ms
 
   // A handler may have a watchdog of its own.
@@ -77,7 +68,7 @@ test "a watchdog is off duty while its handler runs, once it has passed, and unt
 
 test "a watchdog that the thread lands in is an ordinary frame" {
   var rig = speaking()
-  _ = rig.raise(crash)
+  _ = rig.raise()
   _ = rig.answer(:pass)
   _ = rig.answer(:accept)
   expect rig.step() == :call_cleanup(both(2)) and rig.deadline() == 100ms
@@ -86,7 +77,7 @@ test "a watchdog that the thread lands in is an ordinary frame" {
 
   rig.enter(handler(2))
   for _ in 0..5 {
-    expect rig.raise(crash) == :call_handler(handler(2), crash)
+    expect rig.raise() == :call_handler(handler(2), crash)
     _ = rig.answer(:resume)
     expect rig.step() == :resume
   }
@@ -106,7 +97,7 @@ test "a hung voice is interrupted at the deadline, and its own handler isn't ask
 test "a hung handler is superseded" {
   var rig = speaking()
   rig.now = 10ms
-  expect rig.raise(crash) == :call_handler(both(2), crash)
+  expect rig.raise() == :call_handler(both(2), crash)
   expect rig.step_at(100ms) == :call_handler(handler(1), overdue(1))
   expect rig.deadline() is none and rig.step_at(500ms) == :run
   expect rig.answer(:accept) == :decided(:accepted)
@@ -121,7 +112,7 @@ test "a hung handler is superseded" {
 test "an overdue fault can be too deep" {
   var rig = speaking(1)
   rig.now = 10ms
-  _ = rig.raise(crash)
+  _ = rig.raise()
   expect rig.step_at(100ms) == :decided(:too_deep)
   expect rig.record() == "fault 2 (during fault 1), overdue at 0x1: too_deep"
   expect not rig.kernel.is_process_alive(rig.process)
@@ -130,7 +121,7 @@ test "an overdue fault can be too deep" {
 test "only a step that would say to run notices a deadline" {
   var rig = speaking()
   rig.now = 100ms
-  expect rig.raise(crash) == :call_handler(both(2), crash)
+  expect rig.raise() == :call_handler(both(2), crash)
   expect rig.answer(:resume) == :decided(:resumed)
   expect rig.step() == :resume
   expect rig.step() == :call_handler(handler(1), overdue(1))
@@ -154,7 +145,7 @@ test "skipped frames count as having passed, and the search goes on outward" {
   expect rig.deadline() is none
 
   // The watchdog's handler faults.
-  expect rig.raise(crash) == :call_handler(handler(2), crash)
+  expect rig.raise() == :call_handler(handler(2), crash)
   _ = rig.answer(:resume)
   expect rig.step() == :resume
 
@@ -182,9 +173,9 @@ test "a hung cleanup is superseded, and the next has the whole limit" {
 
 test "a debugger can give more time, and the faults that it takes aren't counted" {
   var rig = speaking()
-  rig.debug(500ms)
+  _ = rig.attach(:debugger, 500ms)
   for _ in 0..3 {
-    expect rig.reply(sent(rig.raise(crash)), :resume) == :decided(:resumed)
+    expect rig.reply(sent(rig.raise()), :resume) == :decided(:resumed)
     expect rig.step() == :resume
   }
 
@@ -194,14 +185,14 @@ test "a debugger can give more time, and the faults that it takes aren't counted
   expect rig.reply(request, :resume) == :decided(:resumed)
   expect rig.record() == "fault 4, overdue at 0x1: debugger resumed; resumed"
   expect rig.step() == :resume and rig.deadline() == 400ms
-  expect rig.reply(sent(rig.raise(crash)), :pass) == :call_handler(both(2), crash)
+  expect rig.reply(sent(rig.raise()), :pass) == :call_handler(both(2), crash)
 }
 
 test "a breakpoint costs a voice none of its time" {
   var rig = speaking()
-  rig.debug(5000ms)
+  _ = rig.attach(:debugger, 5000ms)
   rig.now = 1ms
-  request = sent(rig.raise(crash))
+  request = sent(rig.raise())
   rig.now = 3000ms
   expect rig.reply(request, :resume) == :decided(:resumed) and rig.step() == :resume
   expect rig.deadline() == 3099ms and rig.step_at(3098ms) == :run
@@ -211,9 +202,9 @@ test "a breakpoint costs a voice none of its time" {
 
 test "a hung debugger costs a voice's handler none of its time" {
   var rig = speaking()
-  rig.debug(200ms)
+  _ = rig.attach(:debugger, 200ms)
   rig.now = 1ms
-  _ = sent(rig.raise(crash))
+  _ = sent(rig.raise())
   expect rig.step_at(201ms) == :call_handler(both(2), crash)
   expect rig.deadline() == 300ms and rig.step() == :run
 }
@@ -222,7 +213,7 @@ test "waiting for a process or system handler counts against a voice" {
   var rig = speaking()
   _ = rig.attach(each(Role.process_handler, :system_handler))
   rig.now = 1ms
-  _ = rig.raise(crash)
+  _ = rig.raise()
   _ = rig.answer(:pass)
   request = sent(rig.answer(:pass))
   rig.now = 150ms
@@ -232,7 +223,7 @@ test "waiting for a process or system handler counts against a voice" {
 
 test "another thread's wait for the debugger counts against a voice" {
   var rig = speaking()
-  rig.debug(200ms)
+  _ = rig.attach(:debugger, 200ms)
   other = rig.kernel.add_thread(rig.process)
   rig.kernel.raise(other, crash)
   rig.kernel.reply(sent(rig.kernel.step(other, 1ms)), :resume, 150ms)
@@ -242,9 +233,9 @@ test "another thread's wait for the debugger counts against a voice" {
 test "a wait for the debugger ends at the step after its reply, and moves a watchdog that's off duty" {
   var rig = speaking()
   rig.watch(handler(3), 30ms, 9)
-  expect rig.raise(crash) == :call_handler(handler(3), crash)
-  rig.debug(200ms)
-  request = sent(rig.raise(crash))
+  expect rig.raise() == :call_handler(handler(3), crash)
+  _ = rig.attach(:debugger, 200ms)
+  request = sent(rig.raise())
   expect rig.step_at(10ms) == :wait(200ms)
   rig.kernel.reply(request, :resume, 20ms)
   expect rig.step_at(500ms) == :decided(:resumed)
@@ -269,7 +260,7 @@ test "a voice's own unwind gains it no time" {
   var rig = speaking()
   rig.enter(cleanup(3))
   rig.now = 90ms
-  _ = rig.raise(crash)
+  _ = rig.raise()
   _ = rig.answer(:accept)
   expect rig.step() == :call_cleanup(cleanup(3)) and rig.deadline() == 190ms
   expect rig.finish_cleanup() == :land(Landing { frame: both(2), height: 2 })
@@ -279,10 +270,10 @@ test "a voice's own unwind gains it no time" {
 // The voice's own handler accepts a fault at 98, and cleanup 3 is called at the deadline.
 fn late_cleanup(has_debugger: Bool = false) -> Rig {
   var rig = speaking()
-  if has_debugger { rig.debug(5000ms) }
+  if has_debugger { _ = rig.attach(:debugger, 5000ms) }
   rig.enter(cleanup(3))
   rig.now = 98ms
-  var step = rig.raise(crash)
+  var step = rig.raise()
   if has_debugger { step = rig.reply(sent(step), :pass) }
   expect step == :call_handler(both(2), crash)
   rig.now = 100ms
@@ -314,7 +305,7 @@ test "a late cleanup that hangs is cut short after the whole limit" {
 test "a breakpoint in a late cleanup costs neither it nor the voice any time" {
   var rig = late_cleanup(has_debugger: true)
   rig.now = 110ms
-  request = sent(rig.raise(crash))
+  request = sent(rig.raise())
   rig.now = 1110ms
   expect rig.reply(request, :resume) == :decided(:resumed) and rig.step() == :resume
   expect rig.deadline() == 1200ms
@@ -327,7 +318,7 @@ test "a cleanup's time covers a handler for its fault, and a cleanup inside it g
   rig.enter(handler(4))
   rig.enter(cleanup(5))
   rig.now = 150ms
-  expect rig.raise(crash) == :call_handler(handler(4), crash) and rig.deadline() == 200ms
+  expect rig.raise() == :call_handler(handler(4), crash) and rig.deadline() == 200ms
   _ = rig.answer(:accept)
   expect rig.step() == :call_cleanup(cleanup(5)) and rig.deadline() == 250ms
   expect rig.finish_cleanup() == :land(Landing { frame: handler(4), height: 3, nesting: 1 })
@@ -348,7 +339,7 @@ test "a cleanup that an inner watchdog accepted for has each watchdog's own limi
   rig.watch(handler(3), 500ms, 9)
   rig.enter(cleanup(4))
   rig.now = 90ms
-  _ = rig.raise(crash)
+  _ = rig.raise()
   _ = rig.answer(:accept)
   expect rig.step() == :call_cleanup(cleanup(4)) and rig.deadline() == 190ms
   expect rig.step_at(190ms) == :call_handler(handler(1), overdue(1))
@@ -363,12 +354,12 @@ test "a cleanup on an ordinary return gets no extra time" {
 test "a handler that keeps resuming is skipped once the allowance is spent" {
   var rig = speaking()
   for _ in 0..2 {
-    expect rig.raise(crash) == :call_handler(both(2), crash)
+    expect rig.raise() == :call_handler(both(2), crash)
     _ = rig.answer(:resume)
     expect rig.step() == :resume and rig.deadline() == 100ms
   }
 
-  expect rig.raise(crash) == :call_handler(handler(1), crash)
+  expect rig.raise() == :call_handler(handler(1), crash)
   expect rig.answer(:accept) == :decided(:accepted)
   expect rig.record()
     == "fault 3, bad_access at 0x5 (sent to watchdog 1): frame 1 accepted; accepted"
@@ -377,9 +368,9 @@ test "a handler that keeps resuming is skipped once the allowance is spent" {
 test "handlers that fault in turn reach the watchdog before the nesting limit" {
   var rig = speaking()
   for id in [3, 4, 5] { rig.enter(handler(u64(id))) }
-  expect rig.raise(crash) == :call_handler(handler(5), crash)
-  expect rig.raise(crash) == :call_handler(handler(4), crash)
-  expect rig.raise(crash) == :call_handler(handler(1), crash)
+  expect rig.raise() == :call_handler(handler(5), crash)
+  expect rig.raise() == :call_handler(handler(4), crash)
+  expect rig.raise() == :call_handler(handler(1), crash)
   expect rig.answer(:accept) == :decided(:accepted)
   expect rig.record()
     == "fault 3 (during fault 2), bad_access at 0x5 (sent to watchdog 1): frame 1 accepted; accepted"
@@ -397,13 +388,13 @@ test "a fault counts once, however many handlers pass, and a spent watchdog stay
   var rig = speaking()
   for id in [3, 4, 5] { rig.enter(handler(u64(id))) }
   for _ in 0..2 {
-    expect rig.raise(crash) == :call_handler(handler(5), crash)
+    expect rig.raise() == :call_handler(handler(5), crash)
     for _ in 0..3 { _ = rig.answer(:pass) }
     expect rig.answer(:resume) == :decided(:resumed) and rig.step() == :resume
   }
 
   for _ in 0..3 {
-    expect rig.raise(crash) == :call_handler(handler(1), crash)
+    expect rig.raise() == :call_handler(handler(1), crash)
     expect rig.answer(:resume) == :decided(:resumed) and rig.step() == :resume
   }
 }
@@ -430,27 +421,27 @@ test "a fault isn't counted against a watchdog that's off duty" {
   var rig = Rig([handler(1)])
   rig.watch(handler(2), 100ms, 2)
   rig.enter(handler(3))
-  _ = rig.raise(crash)
+  _ = rig.raise()
   expect rig.answer(:pass) == :call_handler(handler(2), crash)
   for _ in 0..3 {
-    expect rig.raise(crash) == :call_handler(handler(1), crash)
+    expect rig.raise() == :call_handler(handler(1), crash)
     expect rig.answer(:resume) == :decided(:resumed) and rig.step() == :resume
   }
 
   expect rig.answer(:resume) == :decided(:resumed) and rig.step() == :resume
-  expect rig.raise(crash) == :call_handler(handler(3), crash)
+  expect rig.raise() == :call_handler(handler(3), crash)
 }
 
 test "a record names the watchdog even if no frame was skipped, but not if it was never reached" {
   var rig = Rig([])
   rig.watch(handler(1), 100ms, 0)
-  _ = rig.raise(crash)
+  _ = rig.raise()
   _ = rig.answer(:resume)
   expect rig.kernel.record(rig.thread).sent_to == handler(1)
   expect rig.step() == :resume
 
   _ = rig.attach(:debugger)
-  rig.kernel.reply(sent(rig.raise(crash)), :pass, 0s)
+  rig.kernel.reply(sent(rig.raise()), :pass, 0s)
   rig.kernel.remove_process(rig.process)
   _ = rig.step()
   expect rig.record() == "fault 2, bad_access at 0x5: debugger passed; process_ended"
@@ -459,14 +450,14 @@ test "a record names the watchdog even if no frame was skipped, but not if it wa
 test "a handler can tell whether its fault was sent to a watchdog" {
   var rig = speaking()
   expect rig.sent_to() fails :not_called
-  expect rig.raise(crash) == :call_handler(both(2), crash) and rig.sent_to() is none
+  expect rig.raise() == :call_handler(both(2), crash) and rig.sent_to() is none
   expect rig.answer(:resume) == :decided(:resumed) and rig.step() == :resume
 
   _ = rig.raise(overdue(1))
   expect rig.answer(:pass) == :call_handler(handler(1), overdue(1)) and rig.sent_to() is none
   expect rig.answer(:resume) == :decided(:resumed) and rig.step() == :resume
 
-  expect rig.raise(crash) == :call_handler(handler(1), crash) and rig.sent_to() == handler(1)
+  expect rig.raise() == :call_handler(handler(1), crash) and rig.sent_to() == handler(1)
   _ = rig.answer(:accept)
   expect rig.sent_to() fails :not_called
   expect rig.step() == :call_cleanup(both(2))
@@ -476,13 +467,13 @@ test "a handler can tell whether its fault was sent to a watchdog" {
 test "so can one further out, whatever it has entered, and each is told of its own fault" {
   var rig = Rig([handler(1)])
   rig.watch(handler(2), 100ms, 0)
-  _ = rig.raise(crash)
+  _ = rig.raise()
   expect rig.answer(:pass) == :call_handler(handler(1), crash) and rig.sent_to() == handler(2)
   rig.enter(handler(3))
   rig.enter(cleanup(4))
   expect rig.sent_to() == handler(2)
 
-  expect rig.raise(crash) == :call_handler(handler(3), crash) and rig.sent_to() is none
+  expect rig.raise() == :call_handler(handler(3), crash) and rig.sent_to() is none
   _ = rig.answer(:accept)
   expect rig.step() == :call_cleanup(cleanup(4))
   expect rig.sent_to() fails :not_called
@@ -495,12 +486,10 @@ test "so can one further out, whatever it has entered, and each is told of its o
 
 test "a debugger that's both dead and late is recorded as dead, and its wait costs the voice nothing" {
   var rig = speaking()
-  server_process = rig.kernel.add_process()
-  server = rig.kernel.add_thread(server_process)
-  rig.kernel.set_debugger(rig.process, OutsideHandler { server, timeout: 200ms })
+  debugger = rig.attach(:debugger, 200ms)
   rig.now = 1ms
-  _ = sent(rig.raise(crash))
-  rig.kernel.remove_process(server_process)
+  _ = sent(rig.raise())
+  rig.kernel.remove_process(debugger.process)
   expect rig.step_at(301ms) == :call_handler(both(2), crash) and rig.deadline() == 400ms
   expect rig.answer(:resume) == :decided(:resumed)
   expect rig.record() == "fault 1, bad_access at 0x5: debugger died; frame 2 resumed; resumed"
@@ -508,16 +497,16 @@ test "a debugger that's both dead and late is recorded as dead, and its wait cos
 
 test "a watchdog that's entered between two waits is moved only by the second" {
   var rig = speaking()
-  rig.debug(5000ms)
+  _ = rig.attach(:debugger, 5000ms)
   rig.now = 1ms
-  first = sent(rig.raise(crash))
+  first = sent(rig.raise())
   rig.now = 3000ms
   expect rig.reply(first, :resume) == :decided(:resumed) and rig.step() == :resume
   rig.watch(handler(3), 30ms, 9)
   expect rig.deadline() == 3030ms
 
   rig.now = 3010ms
-  second = sent(rig.raise(crash))
+  second = sent(rig.raise())
   rig.now = 3510ms
   expect rig.reply(second, :resume) == :decided(:resumed) and rig.step() == :resume
   expect rig.deadline() == 3530ms
@@ -531,13 +520,13 @@ test "an overdue fault goes to the late watchdog, past a spent one inside it" {
   expect rig.answer(:resume) == :decided(:resumed)
   expect rig.record() == "fault 1, overdue at 0x1 (sent to watchdog 1): frame 1 resumed; resumed"
   expect rig.step() == :resume and rig.deadline() == 200ms
-  expect rig.raise(crash) == :call_handler(handler(3), crash) and rig.sent_to() == handler(3)
+  expect rig.raise() == :call_handler(handler(3), crash) and rig.sent_to() == handler(3)
 }
 
 test "a debugger that has been removed can still accept, and no watchdog times that unwind" {
   var rig = speaking()
-  rig.debug(200ms)
-  request = sent(rig.raise(crash))
+  _ = rig.attach(:debugger, 200ms)
+  request = sent(rig.raise())
   rig.kernel.set_debugger(rig.process, none)
   rig.now = 10ms
   expect rig.reply(request, :accept) == :decided(:accepted)
@@ -550,7 +539,7 @@ test "a debugger that has been removed can still accept, and no watchdog times t
 test "a process that's killed in an unwind runs no more cleanups, and has no second record" {
   var rig = speaking()
   rig.enter(cleanup(3))
-  expect rig.raise(crash) == :call_handler(both(2), crash)
+  expect rig.raise() == :call_handler(both(2), crash)
   expect rig.answer(:pass) == :call_handler(handler(1), crash)
   expect rig.answer(:accept) == :decided(:accepted) and rig.step() == :call_cleanup(cleanup(3))
   rig.kernel.remove_process(rig.process)
@@ -561,7 +550,7 @@ test "a process that's killed in an unwind runs no more cleanups, and has no sec
 
 test "an answer is reported even if the process is then killed, but the thread doesn't go on" {
   var rig = speaking()
-  expect rig.raise(crash) == :call_handler(both(2), crash)
+  expect rig.raise() == :call_handler(both(2), crash)
   rig.kernel.answer(rig.thread, :resume)
   rig.kernel.remove_process(rig.process)
   expect rig.step() == :decided(:resumed)
