@@ -16,7 +16,8 @@ pub fn handler(id: u64) -> Frame { Frame { id, has_handler: true } }
 pub fn cleanup(id: u64) -> Frame { Frame { id, has_cleanup: true } }
 pub fn both(id: u64) -> Frame { Frame { id, has_handler: true, has_cleanup: true } }
 
-// A kernel, and the one thread that a test is mostly about.
+// A kernel, and the one thread that a test is mostly about. A method that takes `on` can be used on
+// another thread instead.
 pub data Rig { kernel: Kernel, process: ProcessId, thread: ThreadId, now: Duration = 0s }
 
 pub fn Rig.new(frames: [Frame], max_nesting: NestingLimit = 4) -> Rig {
@@ -30,8 +31,8 @@ pub fn Rig.new(frames: [Frame], max_nesting: NestingLimit = 4) -> Rig {
 pub fn Rig.enter(edit self, frame: Frame) { @kernel.enter(@thread, frame) }
 pub fn Rig.deadline(self) -> Duration? { @kernel.next_deadline(@thread) }
 pub fn Rig.sent_to(self) -> Frame? { @kernel.sent_to(@thread) }
-pub fn Rig.step(edit self) -> Step { @kernel.step(@thread, @now) }
-pub fn Rig.record(self) -> Text { "{@kernel.record(@thread)}" }
+pub fn Rig.step(edit self, on: ThreadId? = none) -> Step { @kernel.step(on else @thread, @now) }
+pub fn Rig.record(self, on: ThreadId? = none) -> Text { "{@kernel.record(on else @thread)}" }
 pub fn Rig.ids(self) -> List<u64> { @kernel.frames(@thread).map(frame => frame.id) }
 
 pub fn Rig.watch(edit self, frame: Frame, limit: Timeout, allowance: Allowance) {
@@ -58,21 +59,26 @@ pub fn sent(step: Step) -> Request {
   request
 }
 
-// Each of these does one thing on the thread, and returns the step that follows.
+// Each of these does one thing, and returns the thread's step that follows.
 
-pub fn Rig.raise(edit self, fault: Fault = crash) -> Step {
-  @kernel.raise(@thread, fault)
-  @step()
+pub fn Rig.step_at(edit self, now: Duration, on: ThreadId? = none) -> Step {
+  @now = now
+  @step(on)
 }
 
-pub fn Rig.answer(edit self, answer: Answer) -> Step {
-  @kernel.answer(@thread, answer)
-  @step()
+pub fn Rig.raise(edit self, fault: Fault = crash, on: ThreadId? = none) -> Step {
+  @kernel.raise(on else @thread, fault)
+  @step(on)
+}
+
+pub fn Rig.answer(edit self, answer: Answer, on: ThreadId? = none) -> Step {
+  @kernel.answer(on else @thread, answer)
+  @step(on)
 }
 
 pub fn Rig.reply(edit self, request: Request, answer: Answer) -> Step {
   @kernel.reply(request, answer, @now)
-  @step()
+  @step(request.thread)
 }
 
 pub fn Rig.finish_cleanup(edit self) -> Step {

@@ -1,4 +1,4 @@
-import ../faults { Landing, NestingLimit, Role, Step }
+import ../faults { Landing, NestingLimit, Role }
 import ./helpers { Rig, both, cleanup, crash, handler, overdue, sent }
 
 // The reader is frame 1, and a watchdog. It has called a voice, which is frame 2.
@@ -7,11 +7,6 @@ fn speaking(max_nesting: NestingLimit = 4) -> Rig {
   rig.watch(handler(1), 100ms, 2)
   rig.enter(both(2))
   rig
-}
-
-fn Rig.step_at(edit self, now: Duration) -> Step {
-  @now = now
-  @step()
 }
 
 test "a watchdog that has been left is gone, even if another frame takes its place" {
