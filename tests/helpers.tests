@@ -28,6 +28,14 @@ pub fn Rig.new(frames: [Frame], max_nesting: NestingLimit = 4) -> Rig {
   Rig { kernel, process, thread }
 }
 
+// The reader is frame 1, and a watchdog. It has called a voice, which is frame 2.
+pub fn speaking(max_nesting: NestingLimit = 4) -> Rig {
+  var rig = Rig([], max_nesting)
+  rig.watch(handler(1), 100ms, 2)
+  rig.enter(both(2))
+  rig
+}
+
 pub fn Rig.enter(edit self, frame: Frame) { @kernel.enter(@thread, frame) }
 pub fn Rig.deadline(self) -> Duration? { @kernel.next_deadline(@thread) }
 pub fn Rig.sent_to(self) -> Frame? { @kernel.sent_to(@thread) }

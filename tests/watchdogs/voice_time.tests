@@ -1,8 +1,8 @@
 // Random voices under the reader's watchdog, timed by a bystander who owes nothing to the model.
 
 import random
-import ../faults { Answer, Frame, ProcessId, Request, Step }
-import ./helpers { Rig, crash, handler, overdue, reader }
+import ../../faults { Answer, Frame, ProcessId, Request, Step }
+import ../helpers { Rig, crash, handler, overdue, reader }
 
 const limit = 100ms
 

@@ -1,8 +1,8 @@
 // README.md's advice on choosing an allowance, and where it stops helping.
 
 import random
-import ../faults { Answer, Frame, Step }
-import ./helpers { Rig, cleanup, crash, handler, reader }
+import ../../faults { Answer, Frame, Step }
+import ../helpers { Rig, cleanup, crash, handler, reader }
 
 // A voice's code enters some frames, and then faults or hangs.
 fn Rig.misbehave(edit self, edit rng: random.Rng, may_enter_cleanups: Bool) -> Step {
