@@ -104,11 +104,7 @@ fn Run.spawn(edit self) -> Seen {
   Seen { id, process }
 }
 
-fn refusal(call: fn() fails Refusal) -> Refusal? {
-  call() catch problem { return problem }
-  none
-}
-
+// How a call ended, so that the kernel's and the model's can be compared.
 type Ending<T> = returned(T) | refused(Refusal)
 
 fn ending<T: Owned>(call: fn() -> T fails Refusal) -> Ending<T> {
@@ -121,38 +117,36 @@ fn Run.act(edit self, action: Action, who: Int) {
   match action {
     :enter => @enter(who)
     :leave => {
-      frame = @kernel.leave(id) catch problem {
-        expect refusal(() => { _ = @model.leave(id) }) == problem
-        return
+      end = ending(() => @kernel.leave(id))
+      expect end == ending(() => @model.leave(id))
+      if end is :returned(frame) and frame.has_cleanup {
+        expect @threads[who].cleanups_owed.pop() == frame
       }
-
-      expect frame == @model.leave(id)
-      if frame.has_cleanup { expect @threads[who].cleanups_owed.pop() == frame }
     }
     :raise => {
       address = u64(@rng.below(2))
       fault = Fault { cause: if address == 0 { :bad_access } else { :overdue }, address }
-      refused = refusal(() => @kernel.raise(id, fault))
-      expect refused == refusal(() => @model.raise(id, fault))
-      if refused is none { @threads[who].note_fault() }
+      end = ending(() => @kernel.raise(id, fault))
+      expect end == ending(() => @model.raise(id, fault))
+      if end is :returned(_) { @threads[who].note_fault() }
     }
     :answer => {
-      refused = refusal(() => @kernel.answer(id, answer))
-      expect refused == refusal(() => @model.answer(id, answer))
-      if refused is none { @threads[who].end_call(false, @kernel.frames(id).size) }
+      end = ending(() => @kernel.answer(id, answer))
+      expect end == ending(() => @model.answer(id, answer))
+      if end is :returned(_) { @threads[who].end_call(false, @kernel.frames(id).size) }
     }
     :finish_cleanup => {
-      refused = refusal(() => @kernel.finish_cleanup(id))
-      expect refused == refusal(() => @model.finish_cleanup(id))
-      if refused is none { @threads[who].end_call(true, @kernel.frames(id).size) }
+      end = ending(() => @kernel.finish_cleanup(id))
+      expect end == ending(() => @model.finish_cleanup(id))
+      if end is :returned(_) { @threads[who].end_call(true, @kernel.frames(id).size) }
     }
     :reply => if @rng.choice(@requests.last_items(3)) is some(request) { @reply(request, answer) }
     :forge_reply => if @requests.last() is some(request) { @reply(@altered(request), answer) }
     :step => @step(who)
     :wait => @now += 1ms
     :set_handler => @set_handler(process)
-    :kill => expect refusal(() => @kernel.remove_process(process))
-      == refusal(() => @model.remove_process(process))
+    :kill => expect ending(() => @kernel.remove_process(process))
+      == ending(() => @model.remove_process(process))
     :add_thread => @add_idle_thread(process)
     :remove_thread => _ = @remove_thread(who)
     :use_stale_ids => if @rng.choice(@removed) is some(seen) { @use_stale_ids(seen) }
@@ -160,9 +154,9 @@ fn Run.act(edit self, action: Action, who: Int) {
 }
 
 fn Run.reply(edit self, request: Request, answer: Answer) {
-  refused = refusal(() => @kernel.reply(request, answer, @now))
-  expect refused == refusal(() => @model.reply(request, answer, @now))
-  if refused is some(problem) { @reached.add("a reply refused as {problem.name}") }
+  end = ending(() => @kernel.reply(request, answer, @now))
+  expect end == ending(() => @model.reply(request, answer, @now))
+  if end is :refused(problem) { @reached.add("a reply refused as {problem.name}") }
 }
 
 // Returns the request with one part changed, as a confused or hostile server might hand it back.
@@ -180,16 +174,16 @@ fn Run.altered(edit self, request: Request) -> Request {
 
 // Adds a thread that takes no part in the run.
 fn Run.add_idle_thread(edit self, process: ProcessId) {
-  expect refusal(() => { _ = @kernel.add_thread(process) })
-    == refusal(() => @model.check_process(process))
+  expect ending(() => { _ = @kernel.add_thread(process) })
+    == ending(() => @model.check_process(process))
 }
 
 // Returns false if it's refused. Otherwise a new thread takes the old one's place in the run.
 fn Run.remove_thread(edit self, who: Int) -> Bool {
   seen = copy @threads[who]
-  refused = refusal(() => @kernel.remove_thread(seen.id))
-  expect refused == refusal(() => @model.remove_thread(seen.id))
-  if refused is not none { return false }
+  end = ending(() => @kernel.remove_thread(seen.id))
+  expect end == ending(() => @model.remove_thread(seen.id))
+  if end is :refused(_) { return false }
   if @kernel.is_process_alive(seen.process) { @reached.add("removed from a live process") }
 
   expect seen.unreported.is_empty()
@@ -230,18 +224,19 @@ fn Run.enter(edit self, who: Int) {
     has_cleanup: @rng.chance(0.6),
   }
 
-  if @watchdog_chance > 0.0 and @rng.chance(@watchdog_chance) { return @enter_watchdog(who, frame) }
-  refused = refusal(() => @kernel.enter(id, frame))
-  expect refused == refusal(() => @model.enter(id, frame))
-  if refused is none and frame.has_cleanup { @threads[who].cleanups_owed.push(frame) }
-}
+  is_watchdog = @watchdog_chance > 0.0 and @rng.chance(@watchdog_chance)
+  (end, model_end) = if is_watchdog {
+    watchdog = Watchdog { limit: 1ms * (1 + @rng.below(6)), allowance: @rng.below(5) }
+    (
+      ending(() => @kernel.enter_watchdog(id, frame, watchdog, @now)),
+      ending(() => @model.enter_watchdog(id, frame, watchdog, @now)),
+    )
+  } else {
+    (ending(() => @kernel.enter(id, frame)), ending(() => @model.enter(id, frame)))
+  }
 
-fn Run.enter_watchdog(edit self, who: Int, frame: Frame) {
-  id = @threads[who].id
-  watchdog = Watchdog { limit: 1ms * (1 + @rng.below(6)), allowance: @rng.below(5) }
-  refused = refusal(() => @kernel.enter_watchdog(id, frame, watchdog, @now))
-  expect refused == refusal(() => @model.enter_watchdog(id, frame, watchdog, @now))
-  if refused is none and frame.has_cleanup { @threads[who].cleanups_owed.push(frame) }
+  expect end == model_end
+  if end is :returned(_) and frame.has_cleanup { @threads[who].cleanups_owed.push(frame) }
 }
 
 fn Run.set_handler(edit self, process: ProcessId) {
@@ -254,13 +249,13 @@ fn Run.set_handler(edit self, process: ProcessId) {
   }
 
   role = Role.all[@rng.below(3)]
-  refused = refusal(() => match role {
+  end = ending(() => match role {
     :debugger => @kernel.set_debugger(process, handler)
     :process_handler => @kernel.set_process_handler(process, handler)
     :system_handler => @kernel.set_system_handler(handler)
   })
 
-  expect refused == refusal(() => @model.set_handler(process, role, handler))
+  expect end == ending(() => @model.set_handler(process, role, handler))
 }
 
 fn Run.step(edit self, who: Int) {
