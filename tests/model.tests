@@ -1,6 +1,6 @@
-// A slow, plain dispatcher, written from SPEC.md and NOTES.md. It shares only types with the real
-// one. It has no heights and no chain: each fault copies a list of who is left to ask, and writes
-// its record as it goes. It tells equal frames apart by a serial number.
+// A slow, plain dispatcher, written from SPEC.md, README.md and NOTES.md. It shares only types with
+// the real one. It has no heights and no chain: each fault copies a list of who is left to ask, and
+// writes its record as it goes. It tells equal frames apart by a serial number.
 
 import ../faults {
   Answer, Entry, Fault, Frame, Landing, Outcome, OutsideHandler, ProcessId, Record, Refusal, Reply,
@@ -390,7 +390,6 @@ fn ModelThread.act(edit self, now: Duration) -> Step? {
     if not frame.has_cleanup { return none }
     @top().doing = :in_cleanup
     @top().cleanup_called_at = now
-    @renew(target, now)
     return :call_cleanup(frame)
   }
 
