@@ -147,7 +147,7 @@ fn Kernel.check_wait(
 }
 
 // Makes a move that involves no outside handler. A fault takes a fifth longer unless both this and
-// `Thread.step` are inlined.
+// `Thread.make_move` are inlined.
 inline fn Kernel.move_within(
   edit self,
   thread: ThreadId,
@@ -161,7 +161,7 @@ inline fn Kernel.move_within(
 
   claim @has_moved(old self, thread, now, result)
 
-  step = @threads.at(thread.id).step(now)
+  step = @threads.at(thread.id).make_move(now)
   proof same_line_same_skip((old self).state(thread), @state(thread))
   prove if step is none and (old self).state(thread).is_searching() {
     @has_same_chain(old self, thread)

@@ -334,7 +334,7 @@ pub fn Kernel.enter_watchdog(
         Watch {
           height: @state(thread).stack.height(),
           limit: watchdog.limit,
-          deadline: (now - @state(thread).clock.behind) + watchdog.limit,
+          due_reading: (now - @state(thread).clock.behind) + watchdog.limit,
           faults_left: watchdog.allowance,
         },
       ]

@@ -50,7 +50,7 @@ pub data Dispatch {
 
   // The heights of the watchdog whose overdue fault this is, and of the one that it was sent to.
   overdue_for: Size = 0,
-  sent_to: Size = 0,
+  sent_to_height: Size = 0,
 
   // The reply of the last frame that was asked. Those before it all passed.
   last_reply: Reply = :interrupted,
@@ -59,7 +59,8 @@ pub data Dispatch {
   // The frames above this height belong to the handler or cleanup that is running for this fault.
   base: Size,
 
-  // How many frames are kept by the unwind, once a handler has accepted. None, if it's outside.
+  // How many frames are kept by the unwind, once a handler has accepted. It's 0 if that's an
+  // outside handler.
   keep: Size = 0,
 }
 
@@ -395,7 +396,7 @@ table phase_after(role: Role, answer: Answer) -> Phase {
 
 // Makes one move, and returns none if the caller has no part in it. An outside handler's turn is
 // left to the kernel, which knows who is alive.
-pub inline fn Thread.step(edit self, now: Duration) -> Step? {
+pub inline fn Thread.make_move(edit self, now: Duration) -> Step? {
   proved require @life is not :abandoned
   proved require @phase() is not some(:offering(_) | :waiting(_))
 
@@ -479,13 +480,13 @@ pub fn Thread.record(self) -> Record fails Refusal {
 
 // The frame of the watchdog that the fault was sent to.
 fn Dispatch.watchdog_frame(self, slots: [Slot]) -> Frame? {
-  require @sent_to <= slots.size
+  require @sent_to_height <= slots.size
 
-  if @sent_to == 0 { none } else { slots[@sent_to - 1].frame }
+  if @sent_to_height == 0 { none } else { slots[@sent_to_height - 1].frame }
 }
 
 fn Dispatch.first_asked(self) -> Size {
-  if @sent_to == 0 { @first } else { @sent_to }
+  if @sent_to_height == 0 { @first } else { @sent_to_height }
 }
 
 fn Dispatch.add_turn(self, edit entries: List<Entry>, role: Role) {
@@ -505,7 +506,7 @@ fn Thread.ask_next_frame(edit self) -> Step? {
     spent = @watchdogs.count_fault(@reserved[..@nesting])
     late = @top().overdue_for
     watchdog = if spent == 0 or late == 0 { max(spent, late) } else { min(spent, late) }
-    @top().sent_to = watchdog
+    @top().sent_to_height = watchdog
     if watchdog > 0 { @stack.rewind_chain(watchdog) }
   }
 
@@ -520,7 +521,8 @@ fn Thread.ask_next_frame(edit self) -> Step? {
   top.last = height
   top.last_reply = :interrupted
   top.phase = :in_handler
-  @history = proof_only(@history.asked_frame(top.number, frame, height, height == top.sent_to))
+  @history =
+    proof_only(@history.asked_frame(top.number, frame, height, height == top.sent_to_height))
   :call_handler(frame, top.fault)
 }
 
@@ -607,7 +609,7 @@ spec fn Dispatch.fits(self, height: Int, is_abandoned: Bool) -> Bool {
     and (@keep == 0 or (@keep == @last and @last_reply is :answered(:accept)))
     and (@keep == 0 or not @is_undecided())
     and (@phase is not :in_handler or @last > 0)
-    and (@sent_to == 0 or 0 < @last <= @sent_to <= @first)
+    and (@sent_to_height == 0 or 0 < @last <= @sent_to_height <= @first)
     and (@overdue_for == 0 or @last <= @overdue_for)
 }
 

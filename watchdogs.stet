@@ -5,7 +5,8 @@
 part of thread
 
 // A thread's watchdogs keep time by a clock of its own, which stands still while it waits for its
-// debugger. So a wait moves all their deadlines at once.
+// debugger. So a wait moves all their deadlines at once. A *reading* is always by this clock, and
+// `now` and a *deadline* are always in the caller's time.
 pub data ThreadClock { behind: Duration = 0s, stopped_at: Duration? = none }
 
 fn ThreadClock.read(self, now: Duration) -> Duration { now - @behind }
@@ -19,14 +20,14 @@ fn ThreadClock.start(edit self, now: Duration) {
   if @stopped_at.take() is some(since) { @behind += now - since }
 }
 
-// The watchdog that's on the frame at `height`. Its deadline is by its thread's clock. Any fault
-// that finds it with no `faults_left` is beyond its allowance.
-pub data Watch { height: Size, limit: Timeout, deadline: Duration, faults_left: Allowance }
+// The watchdog that's on the frame at `height`. Any fault that finds it with no `faults_left` is
+// beyond its allowance.
+pub data Watch { height: Size, limit: Timeout, due_reading: Duration, faults_left: Allowance }
 
 // The reading from which the watchdog is late, if a cleanup that was called for at `cleanup_start`
-// is running. That has the whole limit, but the deadline stays as it is for the code after it.
+// is running. That has the whole limit, but `due_reading` stays as it is for the code after it.
 fn Watch.late_from(self, cleanup_start: Duration?) -> Duration {
-  if cleanup_start is some(start) { max(@deadline, start + @limit) } else { @deadline }
+  if cleanup_start is some(start) { max(@due_reading, start + @limit) } else { @due_reading }
 }
 
 // The reading at which the latest of the running cleanups was called for.
@@ -56,7 +57,7 @@ fn Watchdogs.add(edit self, height: Size, watchdog: Watchdog, reading: Duration)
   proved require height > 0 and every watch in @watches { watch.height < height }
 
   Watchdog { limit, allowance } = watchdog
-  @watches.push(Watch { height, limit, deadline: reading + limit, faults_left: allowance })
+  @watches.push(Watch { height, limit, due_reading: reading + limit, faults_left: allowance })
 }
 
 fn Watchdogs.drop_above(edit self, height: Size) {
@@ -77,7 +78,7 @@ fn Watchdogs.renew(edit self, height: Size, reading: Duration) {
   if @is_empty() { return }
   index = @watches.partition_point(watch => watch.height < height)
   if index < @watches.size and @watches[index].height == height {
-    @watches[index].deadline = reading + @watches[index].limit
+    @watches[index].due_reading = reading + @watches[index].limit
   }
 }
 
@@ -88,7 +89,7 @@ fn Watchdogs.earliest_deadline(self, faults: [Dispatch], clock: ThreadClock) -> 
     @watches,
     result,
     watch => is_clear_of(faults, watch.height),
-    watch => watch.due(cleanup_start_of(faults), clock),
+    watch => watch.deadline(cleanup_start_of(faults), clock),
   )
 
   if @is_empty() { return none }
@@ -112,7 +113,7 @@ fn Watchdogs.outermost_late(self, faults: [Dispatch], clock: ThreadClock, now: D
     @watches,
     result,
     watch => is_clear_of(faults, watch.height)
-      and now >= watch.due(cleanup_start_of(faults), clock),
+      and now >= watch.deadline(cleanup_start_of(faults), clock),
   )
 
   cleanup_start = latest_cleanup_start(faults)

@@ -254,7 +254,7 @@ spec fn Kernel.passes_onward(
 
   if step is some(:wait(deadline)) and not @is_waiting_until(thread, deadline, now) { return false }
   every role: Role {
-    is_over = before.overdue_role(thread, now) == some(role)
+    is_over = before.lapsed_role(thread, now) == some(role)
       or (before.is_thread_alive(thread) and before.state(thread).is_past(role))
     not is_over or match step {
       none => @is_thread_alive(thread) and @state(thread).is_past(role)

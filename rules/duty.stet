@@ -127,7 +127,7 @@ spec fn Watch.counted_if(self, is_counted: Bool) -> Watch {
 }
 
 spec fn Watch.renewed_if(self, is_renewed: Bool, reading: Duration) -> Watch {
-  if is_renewed { Watch { ..self, deadline: reading + @limit } } else { self }
+  if is_renewed { Watch { ..self, due_reading: reading + @limit } } else { self }
 }
 
 // Whether none of these faults has put the frame at this height out of line.

@@ -70,12 +70,12 @@ pub spec fn Thread.last_asked(self) -> Int {
 }
 
 // Whether the frame that has just been asked is this one, and was in line. It has to be the
-// watchdog at `sent_to`, or if that's 0, the innermost in line.
-pub spec fn Thread.has_asked_next(self, before: Thread, frame: Frame, sent_to: Int) -> Bool {
+// watchdog at `skip_height`, or if that's 0, the innermost in line.
+pub spec fn Thread.has_asked_next(self, before: Thread, frame: Frame, skip_height: Int) -> Bool {
   before.is_in_line(@last_asked())
     and frame == before.stack.slots[@last_asked() - 1].frame
-    and if sent_to > 0 {
-      @last_asked() == sent_to
+    and if skip_height > 0 {
+      @last_asked() == skip_height
     } else {
       every height in @last_asked() + 1..=before.stack.slots.size { not before.is_in_line(height) }
     }

@@ -107,7 +107,7 @@ spec fn Kernel.is_waiting_until(self, thread: ThreadId, deadline: Duration, now:
 
 // Its fault goes on to someone later in the chain, unless there's nobody left.
 spec fn Kernel.goes_past_dead_or_late(self, thread: ThreadId, now: Duration, step: Step) -> Bool {
-  role = @overdue_role(thread, now) else return true
+  role = @lapsed_role(thread, now) else return true
   match step {
     :call_handler(_, _) => role is :debugger
     :send(request) => Int(request.role) > Int(role)

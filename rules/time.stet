@@ -5,12 +5,12 @@ part of thread
 // When a watchdog is late, in the caller's time. Each running cleanup has had its whole limit by
 // then.
 pub spec fn Thread.deadline_of(self, watch: Watch) -> Duration {
-  watch.due(cleanup_start_of(@running()), @clock)
+  watch.deadline(cleanup_start_of(@running()), @clock)
 }
 
-spec fn Watch.due(self, cleanup_start: Duration?, clock: ThreadClock) -> Duration {
-  start = cleanup_start else return @deadline + clock.behind
-  max(@deadline + clock.behind, (start + @limit) + clock.behind)
+spec fn Watch.deadline(self, cleanup_start: Duration?, clock: ThreadClock) -> Duration {
+  start = cleanup_start else return @due_reading + clock.behind
+  max(@due_reading + clock.behind, (start + @limit) + clock.behind)
 }
 
 // The reading at which the last was called of the cleanups that are running for these faults.
@@ -95,6 +95,6 @@ pub spec fn Thread.is_in_cleanup_or_in_time(self, now: Duration) -> Bool {
   opaque
 
   (any fault in @running() { fault.phase is :in_cleanup(_) }) or every watch in @watches() {
-    now < watch.deadline + @clock.behind or not @is_in_line(watch.height)
+    now < watch.due_reading + @clock.behind or not @is_in_line(watch.height)
   }
 }
