@@ -7,36 +7,6 @@ pub spec fn Thread.newest(self) -> Size? {
   if @nesting == 0 { none } else { @top().number }
 }
 
-// The number of the fault that an unwind is for. One that has just been superseded lies above the
-// fault that superseded it, so then it's that one that counts.
-pub spec fn Thread.leading_fault(self) -> Int {
-  level = if @phase() is some(:reported(:superseded)) { @nesting - 2 } else { @nesting - 1 }
-  if level < 0 { 0 } else { @reserved[level].number }
-}
-
-pub spec fn Thread.has_accepted_fault(self) -> Bool {
-  @history.has(@leading_fault())
-    and @history.of(@leading_fault()).last_reply() is some(:answered(:accept))
-}
-
-// Whether a move of an unwind has gone on toward the frame that accepted, and no further. It ends
-// in that frame, or with the thread if an outside handler accepted.
-pub spec fn Thread.has_unwound(self, before: Thread, step: Step?) -> Bool {
-  if not before.has_accepted_fault() { return false }
-  account = before.history.of(before.leading_fault())
-  height = account.last_height()
-  account.is_last_on(@stack.slots) and match step {
-    some(:land(landing)) => @stack.slots.size == height
-      and landing.height == height
-      and account.entries.last()?.party == some(Party.frame(landing.frame))
-      and landing.nesting == @nesting
-    some(:thread_ended) => height == 0 and @stack.slots.is_empty()
-    some(:call_cleanup(_) | :decided(:superseded) | :cleanup_superseded) | none =>
-      @leading_fault() == before.leading_fault()
-    else => false
-  }
-}
-
 // The request that the thread is waiting to have answered. `id` is its own.
 pub spec fn Thread.awaited(self, id: ThreadId) -> Request? {
   some(:waiting(wait)) = @phase() else return none

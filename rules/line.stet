@@ -86,6 +86,15 @@ pub spec fn Thread.is_searching(self) -> Bool {
   @phase() is some(:offering(_) | :waiting(_) | :searching)
 }
 
+// Whether the search has gone by this role, and has no taker yet.
+pub spec fn Thread.is_past(self, role: Role) -> Bool {
+  match @phase() {
+    some(:searching) => role is :debugger
+    some(:offering(next)) => Int(next) > Int(role)
+    else => @phase() is some(:decided(:unhandled))
+  }
+}
+
 pub spec fn Thread.next(self) -> Next? {
   match try @phase() {
     :offering(role) => :ask(place_of(role))
