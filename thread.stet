@@ -196,19 +196,6 @@ pub fn Thread.enter(edit self, frame: Frame) fails Refusal {
   @stack.push(frame)
 }
 
-pub fn Thread.enter_watchdog(edit self, frame: Frame, watchdog: Watchdog, now: Duration)
-    fails Refusal {
-  proved require @life is :alive
-
-  if not frame.has_handler { fail :no_handler }
-  @enter(frame)
-  @watchdogs.add(@stack.height(), watchdog, @clock.read(now))
-}
-
-pub fn Thread.next_deadline(self) -> Duration? {
-  if @is_running() { @watchdogs.earliest_deadline(@reserved[..@nesting], @clock) } else { none }
-}
-
 pub fn Thread.leave(edit self) -> Frame fails Refusal {
   if not @is_running() { fail :stopped }
   if @stack.height() <= @base_at(@nesting) { fail :no_frame }
@@ -221,21 +208,6 @@ pub fn Thread.raise(edit self, fault: Fault) fails Refusal {
 
   if not @is_running() { fail :stopped }
   @start_dispatch(fault, 0)
-}
-
-// If the thread is running and a watchdog on duty is late, raises a fault for the outermost one.
-pub fn Thread.raise_if_overdue(edit self, now: Duration) {
-  proved require @life is :alive
-
-  claim @has_raised_if_late(
-    old self,
-    if (old self).is_running() { (old self).late_height(now) } else { 0 },
-  )
-
-  if not @is_running() { return }
-  height = @watchdogs.outermost_late(@reserved[..@nesting], @clock, now)
-  if height == 0 { return }
-  @start_dispatch(Fault { cause: :overdue, address: @stack.slots[height - 1].frame.id }, height)
 }
 
 fn Thread.start_dispatch(edit self, fault: Fault, overdue_for: Size) {
@@ -263,11 +235,6 @@ fn Thread.start_dispatch(edit self, fault: Fault, overdue_for: Size) {
 // This is a function of its own so that `raise` and `step` can name it as a place that may panic.
 pub fn next_fault_number(count: Size) -> Size {
   Size.of(count + 1) else panic("a thread has at most 2^56 faults")
-}
-
-pub fn Thread.sent_to(self) -> Frame? fails Refusal {
-  if @phase() is not some(:in_handler) { fail :not_called }
-  @top().watchdog_frame(@stack.slots)
 }
 
 pub fn Thread.answer(edit self, answer: Answer) fails Refusal {
@@ -479,13 +446,6 @@ pub fn Thread.record(self) -> Record fails Refusal {
   Record { number: top.number, during: top.during, fault: top.fault, sent_to, entries, outcome }
 }
 
-// The frame of the watchdog that the fault was sent to.
-fn Dispatch.watchdog_frame(self, slots: [Slot]) -> Frame? {
-  require @sent_to_height <= slots.size
-
-  if @sent_to_height == 0 { none } else { slots[@sent_to_height - 1].frame }
-}
-
 fn Dispatch.first_asked(self) -> Size {
   if @sent_to_height == 0 { @first } else { @sent_to_height }
 }
@@ -496,6 +456,7 @@ fn Dispatch.add_turn(self, edit entries: List<Entry>, role: Role) {
   }
 }
 
+// Calls the next handler in line, or returns none if there's none and the fault passes onward.
 fn Thread.ask_next_frame(edit self) -> Step? {
   require @nesting > 0
   proved require @life is :alive and @phase() is some(:searching) and @clock.stopped_at is none
@@ -504,9 +465,7 @@ fn Thread.ask_next_frame(edit self) -> Step? {
 
   // Moving the chain past the frames inside a watchdog leaves them as if they had passed.
   if @top().last == 0 and not @watchdogs.is_empty() {
-    spent = @watchdogs.count_fault(@reserved[..@nesting])
-    late = @top().overdue_for
-    watchdog = if spent == 0 or late == 0 { max(spent, late) } else { min(spent, late) }
+    watchdog = @watchdogs.intercept(@reserved[..@nesting], @top().overdue_for)
     @top().sent_to_height = watchdog
     if watchdog > 0 { @stack.rewind_chain(watchdog) }
   }

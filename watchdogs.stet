@@ -4,6 +4,50 @@
 
 part of thread
 
+// ---- A thread's calls ----
+
+pub fn Thread.enter_watchdog(edit self, frame: Frame, watchdog: Watchdog, now: Duration)
+    fails Refusal {
+  proved require @life is :alive
+
+  if not frame.has_handler { fail :no_handler }
+  @enter(frame)
+  @watchdogs.add(@stack.height(), watchdog, @clock.read(now))
+}
+
+pub fn Thread.next_deadline(self) -> Duration? {
+  if @is_running() { @watchdogs.earliest_deadline(@reserved[..@nesting], @clock) } else { none }
+}
+
+// If the thread is running and a watchdog on duty is late, raises a fault for the outermost one.
+pub fn Thread.raise_if_overdue(edit self, now: Duration) {
+  proved require @life is :alive
+
+  claim @has_raised_if_late(
+    old self,
+    if (old self).is_running() { (old self).late_height(now) } else { 0 },
+  )
+
+  if not @is_running() { return }
+  height = @watchdogs.outermost_late(@reserved[..@nesting], @clock, now)
+  if height == 0 { return }
+  @start_dispatch(Fault { cause: :overdue, address: @stack.slots[height - 1].frame.id }, height)
+}
+
+pub fn Thread.sent_to(self) -> Frame? fails Refusal {
+  if @phase() is not some(:in_handler) { fail :not_called }
+  @top().watchdog_frame(@stack.slots)
+}
+
+// The frame of the watchdog that the fault was sent to.
+fn Dispatch.watchdog_frame(self, slots: [Slot]) -> Frame? {
+  require @sent_to_height <= slots.size
+
+  if @sent_to_height == 0 { none } else { slots[@sent_to_height - 1].frame }
+}
+
+// ---- Time ----
+
 // A thread's watchdogs keep time by a clock of its own, which stands still while it waits for its
 // debugger. So a wait moves all their deadlines at once. A *reading* is always by this clock, and
 // `now` and a *deadline* are always in the caller's time.
@@ -43,6 +87,8 @@ fn latest_cleanup_start(faults: [Dispatch]) -> Duration? {
 
   latest
 }
+
+// ---- A thread's watchdogs ----
 
 // The outermost is first. A method that takes `faults` is given those that are being dispatched.
 pub type Watchdogs { pub readonly watches: List<Watch> = [] }
@@ -126,6 +172,19 @@ fn Watchdogs.outermost_late(self, faults: [Dispatch], clock: ThreadClock, now: D
   late
 }
 
+// Counts a fault that has just reached the frames, and returns the height of the watchdog that it's
+// sent to, or 0. That's the outermost that's spent, or whose overdue fault it is.
+fn Watchdogs.intercept(edit self, faults: [Dispatch], overdue_for: Size) -> Size {
+  proved require are_nested(faults)
+
+  outer_of(@count_fault(faults), overdue_for)
+}
+
+// The outer of two frames is the one with the lower height, but 0 stands for no frame.
+fn outer_of(one: Size, other: Size) -> Size {
+  if one == 0 { other } else if other == 0 { one } else { min(one, other) }
+}
+
 // Counts a fault against each watchdog on duty, and returns the height of the outermost of them
 // that's now spent, or 0.
 fn Watchdogs.count_fault(edit self, faults: [Dispatch]) -> Size {
@@ -152,6 +211,8 @@ fn Watchdogs.count_fault(edit self, faults: [Dispatch]) -> Size {
 
   spent
 }
+
+// ---- Duty ----
 
 // Tells which watchdogs are on duty, if it's asked from the innermost out. It looks at each fault
 // just once, and never at the frames. Those from `level` up have put every frame that's still to
