@@ -512,37 +512,75 @@ fn Thread.unwind(edit self, now: Duration) -> Step? {
   claim @has_kept_watch(old self, now, result)
   claim @has_kept_time(old self, now, result)
 
+  if @drop_frames() is some(frame) { return @start_cleanup(frame, now) }
+  if @top().keep > @faulting_base() { return @land() }
+  if @nesting == 1 { @end() } else { @supersede() }
+}
+
+// The height above which frames belong to the code that raised the fault on top.
+fn Thread.faulting_base(self) -> Size {
+  require @nesting > 0
+
+  @base_at(@nesting - 1)
+}
+
+// Removes the faulting code's frames that the unwind doesn't keep, but stops after one that has a
+// cleanup, and returns that one.
+fn Thread.drop_frames(edit self) -> Frame? {
+  require @nesting > 0
+  proved require @phase() is some(:reported(:accepted) | :unwinding) and @clock.stopped_at is none
+
   level = @nesting - 1
-  outer_base = @base_at(level)
+  keep = @top().keep
+  floor = max(keep, @faulting_base())
 
   // A fault in a cleanup is offered to the accepting frame, and not to the frames inside it.
-  keep = @top().keep
   @stack.rewind_chain(keep)
-  cleanup = @stack.unwind(max(keep, outer_base))
+  cleanup = @stack.unwind(floor)
   @watchdogs.drop_above(@stack.height())
   @reserved[level].base = @stack.height()
   @reserved[level].phase = :unwinding
-  if cleanup is some(frame) {
-    @reserved[level].phase = :in_cleanup(@clock.read(now))
-    return :call_cleanup(frame)
-  }
+  cleanup
+}
 
-  if keep > outer_base {
-    @watchdogs.drop_above(keep - 1)  // If it lands in a watchdog, that's now an ordinary frame.
-    @nesting = level
-    return :land(Landing { frame: @stack.slots[keep - 1].frame, height: keep, nesting: level })
-  }
+// The cleanup's time runs from now.
+fn Thread.start_cleanup(edit self, frame: Frame, now: Duration) -> Step {
+  require @nesting > 0
+  proved require @has_dropped_frames()
 
-  if level == 0 {
-    @nesting = 0
-    @life = :unwound
-    return :thread_ended
-  }
+  @top().phase = :in_cleanup(@clock.read(now))
+  :call_cleanup(frame)
+}
 
-  // The handler or cleanup that faulted has lost all its frames and will never return, so this
-  // fault takes the place of the one that it was running for. Any sooner, and a cleanup that keeps
-  // setting itself up again would never reach the limit. Any later, and a row of cleanups that each
-  // fault once would.
+// The frame that accepted is on top, so the thread goes on in that.
+fn Thread.land(edit self) -> Step {
+  require @nesting > 0 and 0 < @top().keep <= @stack.height()
+  proved require @has_dropped_frames() and @faulting_base() < @top().keep == @stack.height()
+
+  height = @top().keep
+  @watchdogs.drop_above(height - 1)  // If it lands in a watchdog, that's now an ordinary frame.
+  @nesting -= 1
+  :land(Landing { frame: @stack.slots[height - 1].frame, height, nesting: @nesting })
+}
+
+// An outside handler accepted, and no frame is left.
+fn Thread.end(edit self) -> Step {
+  proved require @nesting == 1 and @has_dropped_frames() and @stack.height() == 0
+
+  @nesting = 0
+  @life = :unwound
+  :thread_ended
+}
+
+// The handler or cleanup that faulted has lost all its frames and will never return, so this fault
+// takes the place of the one that it was running for. Any sooner, and a cleanup that keeps setting
+// itself up again would never reach the limit. Any later, and a row of cleanups that each fault
+// once would.
+fn Thread.supersede(edit self) -> Step {
+  require @nesting > 1
+  proved require @has_dropped_frames() and @top().keep <= @faulting_base() == @stack.height()
+
+  level = @nesting - 1
   @reserved.swap(level, level - 1)
   if @reserved[level].phase is :in_handler {
     @reserved[level].phase = :reported(:superseded)

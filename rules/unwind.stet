@@ -6,6 +6,11 @@ pub spec fn Thread.is_unwinding(self) -> Bool {
   @phase() is some(:reported(:accepted | :superseded) | :unwinding)
 }
 
+// Whether an unwind has just dropped frames, and left the chain at the frame that accepted.
+spec fn Thread.has_dropped_frames(self) -> Bool {
+  @phase() is some(:unwinding) and @stack.next_handler == @top().keep and @clock.stopped_at is none
+}
+
 // The number of the fault that an unwind is for. One that has just been superseded lies above the
 // fault that superseded it, so then it's that one that counts.
 pub spec fn Thread.leading_fault(self) -> Int {
