@@ -44,7 +44,9 @@ fn Kernel.dispatch(edit self, thread: ThreadId, process: ProcessId, now: Duratio
   }
 }
 
-// Makes one move, and returns none if the caller has no part in it.
+// Makes one move, and returns none if the caller has no part in it. A fault takes a fifth longer
+// unless `move_within` and `Thread.make_move` are inlined, and 2% longer unless `offer` and
+// `check_wait` are.
 fn Kernel.advance(edit self, thread: ThreadId, process: ProcessId, now: Duration) -> Step? {
   require @threads.has(thread.id)
   proved require process == @state(thread).process
@@ -63,7 +65,7 @@ fn Kernel.advance(edit self, thread: ThreadId, process: ProcessId, now: Duration
 }
 
 // Sends the fault to an outside handler, or returns none if it passes onward at once.
-fn Kernel.offer(
+inline fn Kernel.offer(
   edit self,
   thread: ThreadId,
   process: ProcessId,
@@ -77,17 +79,29 @@ fn Kernel.offer(
   claim @has_moved(old self, thread, now, result)
 
   var step: Step? = none
-  match @handler_for(process, role) {
-    none => @threads.at(thread.id).skip_unset(role)
-    some(handler) => if @reason_to_skip(thread, process, role, handler.server) is some(reply) {
-      @threads.at(thread.id).skip(role, Turn { server: handler.server, reply })
+  if @handler_for(process, role) is some(handler) {
+    reason = @reason_to_skip(thread, process, role, handler.server)
+    edit faulting = @threads.at(thread.id)
+    if reason is some(reply) {
+      faulting.skip(role, Turn { server: handler.server, reply })
     } else {
-      if role is :debugger { @stamp_request(thread) }
-      step = :send(@threads.at(thread.id).ask_outside(thread, role, handler, now))
+      if role is :debugger {
+        @latest_stamp = @latest_stamp.next()
+        faulting.set_stamp(@latest_stamp)
+      }
+
+      step = :send(faulting.ask_outside(thread, role, handler, now))
     }
+  } else {
+    @threads.at(thread.id).skip_unset(role)
   }
 
-  proof same_line_same_skip((old self).state(thread), @state(thread))
+  spec was = (old self).state(thread)
+  prove @state(thread).has_same_line(was)
+  proof same_line_same_skip(was, @state(thread))
+  prove if not @state(thread).is_searching() { was.has_no_frame_in_line() }
+  prove if not @state(thread).is_searching() { was.skip_height() == 0 }
+  prove @state(thread).skip_height() == was.skip_height()
   prove @has_same_chain(old self, thread)
   prove @searches_rightly(old self, thread, now, step) by { cases role }
   prove @keeps_line(old self, thread, step)
@@ -109,15 +123,8 @@ fn Kernel.reason_to_skip(
   if @processes.at(process.id).is_silent(role) { :silent } else { none }
 }
 
-fn Kernel.stamp_request(edit self, thread: ThreadId) {
-  require @threads.has(thread.id)
-
-  @latest_stamp = @latest_stamp.next()
-  @threads.at(thread.id).set_stamp(@latest_stamp)
-}
-
 // Goes on waiting, or returns none if the handler is dead or late and the fault passes onward.
-fn Kernel.check_wait(
+inline fn Kernel.check_wait(
   edit self,
   thread: ThreadId,
   process: ProcessId,
@@ -130,12 +137,14 @@ fn Kernel.check_wait(
 
   claim @has_moved(old self, thread, now, result)
 
+  is_server_alive = @is_thread_alive(wait.server)
+  edit waiting = @threads.at(thread.id)
   var step: Step? = none
-  if not @is_thread_alive(wait.server) {
-    @threads.at(thread.id).stop_waiting(wait, :died)
+  if not is_server_alive {
+    waiting.stop_waiting(wait, :died)
   } else if now >= wait.deadline {
-    @threads.at(thread.id).stop_waiting(wait, :timed_out)
-    @processes.at(process.id).note_timeout(wait, @threads.at(thread.id).stamp)
+    waiting.stop_waiting(wait, :timed_out)
+    @processes.at(process.id).note_timeout(wait, waiting.stamp)
   } else {
     step = :wait(wait.deadline)
   }
@@ -146,8 +155,7 @@ fn Kernel.check_wait(
   step
 }
 
-// Makes a move that involves no outside handler. A fault takes a fifth longer unless both this and
-// `Thread.make_move` are inlined.
+// Makes a move that involves no outside handler.
 inline fn Kernel.move_within(
   edit self,
   thread: ThreadId,
@@ -173,6 +181,10 @@ inline fn Kernel.move_within(
   spec was = (old self).state(thread)
   prove if was.phase() is some(:searching) and step is none {
     @next_move(thread, now) == (old self).next_move(thread, now)
+  }
+
+  prove if was.phase() is some(:searching) and step is some(last) {
+    (old self).next_move(thread, now) is some(move) and @state(thread).has_made(move, was, last)
   }
 
   prove @searches_rightly(old self, thread, now, step) by { cases was.phase() is some(:searching) }
