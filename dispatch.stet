@@ -183,10 +183,6 @@ inline fn Kernel.move_within(
     @next_move(thread, now) == (old self).next_move(thread, now)
   }
 
-  prove if was.phase() is some(:searching) and step is some(last) {
-    (old self).next_move(thread, now) is some(move) and @state(thread).has_made(move, was, last)
-  }
-
   prove @searches_rightly(old self, thread, now, step) by { cases was.phase() is some(:searching) }
   prove @keeps_line(old self, thread, step)
   prove @passes_onward(old self, thread, now, step)

@@ -371,6 +371,7 @@ pub inline fn Thread.make_move(edit self, now: Duration) -> Step? {
   claim is_orderly(old @stack.slots, @stack.slots, result)
   claim @reports_rightly(old self, result)
   claim @has_told_what_runs(old self, result)
+  claim if (old self).phase() is not some(:searching) { @history.has_same_entries(old @history) }
   claim if (old self).is_unwinding() { @has_superseded_rightly(old self, result) }
   claim @has_kept_watch(old self, now, result)
   claim @has_kept_time(old self, now, result)
@@ -507,7 +508,7 @@ fn Thread.unwind(edit self, now: Duration) -> Step? {
 
   claim is_orderly(old @stack.slots, @stack.slots, result)
   claim @reports_rightly(old self, result)
-  claim @has_unwound(old self, result)
+  claim @has_unwound(old self, result) and @history.has_same_entries(old @history)
   claim @has_told_what_runs(old self, result) and @has_superseded_rightly(old self, result)
   claim @has_kept_watch(old self, now, result)
   claim @has_kept_time(old self, now, result)

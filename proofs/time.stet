@@ -20,6 +20,7 @@ pub proof fn wait_costs_nothing(before: Thread, after: Thread, now: Duration, st
 
   claim after.has_lost_no_time(before, now)
 
+  // The same cleanups are running as before the wait, so only the clock moves the deadlines.
   if before.clock.stopped_at is not none {
     prove cleanup_start_of(after.running()) == cleanup_start_of(before.running())
   }
