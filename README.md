@@ -1,56 +1,90 @@
 # faults
 
-A kernel's exception dispatcher, for simulated faults. It offers a thread's fault to the debugger,
-the thread's own frames from the innermost out, the process handler and the system handler. Once
-someone has accepted, it unwinds in a second pass. It copes with faults inside handlers and cleanups,
-and with outside handlers that die or never answer, and each fault yields a record. A watchdog gets a
-thread back from code that hangs or keeps faulting.
+This package is a kernel's exception dispatcher, for simulated faults. It decides who handles a
+thread's fault, and what has to be cleaned up afterward.
+
+It was written for a screen reader, called *the reader* here, which speaks by calling *voices* that
+third parties wrote. A voice runs on the reader's own thread, and may crash or hang. The reader then
+needs that thread back, so that the user still has speech. Any program that calls code it can't trust
+can use the package in the same way.
+
+A thread has a stack of *frames*, one for each function that it's in. A frame may have a *handler*,
+which is asked about faults, and a *cleanup*, which has to run when the frame goes. There are also three
+*outside handlers*, which other threads serve and which are reached by a message: the debugger, the
+process handler and the system handler.
+
+The dispatcher offers a fault to the debugger, the thread's own frames from the innermost out, the
+process handler and the system handler. Once someone has accepted, it *unwinds* in a second pass, which
+removes frames and calls for their cleanups. It copes with faults inside handlers and cleanups, and with
+outside handlers that die or never answer, and each fault yields a record. A frame can also be a
+*watchdog*, which gets its thread back from code that hangs or keeps faulting.
 
 It runs none of your code and reads no clock. You say what a thread does, and `step` says what to do
 next, so any number of threads can be in the middle of a dispatch.
 
 ## Using it
 
-Add the package with `stet add DIR kernel/faults`, where DIR is this folder.
+Make a program with `stet new . tool empty`, and add the package with `stet add DIR kernel/faults`,
+where DIR is this folder. Then put this in src/main.stet, and run it with `stet run`. The voice faults
+once, mends that itself, and then hangs.
 
 ```stet
-import kernel/faults { Fault, Frame, Kernel }
+import kernel/faults { Answer, Fault, Frame, Kernel, ThreadId, Watchdog }
+
+const reader = Frame { id: 1, has_handler: true }
+const voice = Frame { id: 2, has_handler: true, has_cleanup: true }
 
 fn main() {
-  var kernel = Kernel.new()
+  var kernel = Kernel.new(), now = 0s
   speech = kernel.add_thread(kernel.add_process())
 
-  // The reader calls a voice, and the voice crashes.
-  reader = Frame { id: 1, has_handler: true }
-  kernel.enter(speech, reader)
-  kernel.enter(speech, Frame { id: 2, has_handler: true, has_cleanup: true })
+  // The reader gives the voice 100 ms and two faults, and calls it.
+  kernel.enter_watchdog(speech, reader, Watchdog { limit: 100ms, allowance: 2 }, now)
+  kernel.enter(speech, voice)
   kernel.raise(speech, Fault { cause: :bad_access, address: 0xdead })
 
-  var now = 0s
   loop {
     match kernel.step(speech, now) {
-      :call_handler(frame, _) => kernel.answer(speech, if frame == reader { :accept } else { :pass })
-      :send(_) => {}  // Deliver the request, and give its answer to kernel.reply.
-      :wait(deadline) => now = deadline
-      :decided(_) => Console.print("{kernel.record(speech)}")
+      // Whenever you let the thread run, set a timer for its next deadline, and step it then. The
+      // voice never returns, so here the clock just jumps to that time.
+      :run | :resume => {
+        deadline = kernel.next_deadline(speech) else panic("the reader's watchdog is on duty")
+        now = max(now, deadline)
+        Console.print("the voice runs until the timer fires at {now}")
+      }
+
+      // This handler and this cleanup return at once. Real ones need the timer too.
+      :call_handler(frame, _) => kernel.answer(speech, run_handler(kernel, speech, frame))
       :call_cleanup(frame) => {
         Console.print("cleaning up frame {frame.id}")
         kernel.finish_cleanup(speech)
       }
+
+      :send(_) => {}  // Deliver the request, and give its answer to kernel.reply.
+      :wait(deadline) => now = deadline
+      :decided(_) => Console.print("{kernel.record(speech)}")
       :cleanup_superseded => {}  // Drop the cleanup that faulted, since it won't finish.
       :land(landing) => return Console.print("going on in frame {landing.frame.id}")
-      :run | :resume | :thread_ended | :process_ended => return
+      :thread_ended | :process_ended => return
     }
   }
 }
+
+// The voice mends its own fault. The reader takes just those that were sent to its watchdog.
+fn run_handler(kernel: Kernel, thread: ThreadId, frame: Frame) -> Answer {
+  if frame == voice { return :resume }
+  if kernel.sent_to(thread) == reader { :accept } else { :pass }
+}
 ```
 ```text
-fault 1, bad_access at 0xdead: frame 2 passed; frame 1 accepted; accepted
+fault 1, bad_access at 0xdead: frame 2 resumed; resumed
+the voice runs until the timer fires at 100ms
+fault 2, overdue at 0x1 (sent to watchdog 1): frame 1 accepted; accepted
 cleaning up frame 2
 going on in frame 1
 ```
 
-demo/main.stet is a screen reader whose voices go wrong in six ways. Build and run it with
+demo/main.stet is a screen reader whose voices go wrong in six ways. Build and run it in this folder with
 `stet build demo/main.stet -o tmp/demo && tmp/demo`.
 
 | Call | What it's for |
@@ -85,6 +119,13 @@ Waking threads is your scheduler's job: after `:send` or `:wait`, step the threa
 reply comes, when the server ends, or at the deadline. When a process ends, step each of its threads
 until it says `:process_ended`, to get the records of the faults that they were dispatching.
 
+Three things may surprise you:
+- An outside handler that accepts may not save the process. If a cleanup then faults, the frames that
+  are being unwound aren't asked, so an outside handler usually has to take that fault too.
+- A server that's waiting for its own debugger can miss a request's deadline. So one process's hung
+  debugger can end another process.
+- A record can say `resumed` or `accepted` for a thread that never goes on, if its process ends first.
+
 ## A debugger that hangs
 
 Once a step records a process's debugger as `timed out`, it's *silent*, unless it has shown a sign of
@@ -107,11 +148,8 @@ handlers never become silent, since they may be all that keeps a process alive.
 
 ## Watchdogs
 
-The reader enters its frame as a watchdog before each call of a voice:
-
-```stet
-kernel.enter_watchdog(speech, reader, Watchdog { limit: 100ms, allowance: 2 }, now)
-```
+The reader enters its frame as a watchdog before each call of a voice, as the example does. Its *limit*
+is how long the voice may run, and its *allowance* is how many faults the voice may have.
 
 It's *on duty* whenever a fault could reach its handler, until the thread leaves it or lands in it.
 While it is, two kinds of fault skip the voice's handlers and are sent straight to it, after the
@@ -120,9 +158,9 @@ debugger has had its turn:
 - Every fault beyond its allowance. Those that the debugger takes aren't counted.
 
 **A handler can tell by `sent_to`.** It gives the watchdog's frame, or none for an ordinary fault, just
-as the record will. A reader that passes the faults it doesn't know should accept when it gives the reader's
-own frame, since the voice had no chance to mend that one. It's refused unless the thread is running a
-frame's handler.
+as the record will. A reader that passes the faults it doesn't know should accept when it gives the
+reader's own frame, since the voice had no chance to mend that one. It's refused unless the thread is
+running a frame's handler.
 
 If its handler accepts, the voice is cleaned up. Resuming an overdue fault gives the voice the whole
 limit again, but no more faults.
@@ -145,15 +183,16 @@ That time may have passed already. Ask again after the thread enters or leaves a
 handler or cleanup that's running when you enter the watchdog, and have its handler accept.
 
 Each fault that's allowed may nest one deeper. The next, which is sent to the watchdog, needs a level
-of its own. The last level is for a cleanup that faults or hangs during the unwind. With the limit
-minus 1 the reader is still asked, but such a cleanup can end its process. With more, that can happen
-before it's asked. A voice's harmless faults count too, so if it needs more of them, raise the limit.
+of its own. The last level is for a cleanup that faults or hangs during the unwind. With the nesting
+limit minus 1 the reader is still asked, but such a cleanup can end its process. With more, that can
+happen before it's asked. A voice's harmless faults count too, so if it needs more of them, raise the
+nesting limit.
 
 ### What a watchdog can't stop
 
 - **A cleanup that enters more frames with cleanups,** and then faults or hangs. If those do the same,
-  each nests one deeper until the process ends, whatever the allowance. Only a process of its own
-  protects the reader from such a voice.
+  each nests one deeper until the process ends, whatever the allowance. No cleanup is dropped to prevent
+  that, so only a process of its own protects the reader from such a voice.
 - **A hang at the nesting limit.** The overdue fault is then too deep, and ends the process.
 - **A hang while it's off duty.** That's in its own handler, in one further out, or in a cleanup of an
   unwind that was accepted further out or by an outside handler. Only an outer watchdog that's still on
@@ -261,8 +300,10 @@ A cleanup here is one that a step calls for, and not one that `leave` returns.
   end, and never allocate, free or recurse. They never panic, except that `raise` or `step` would after a
   thread's 2^56th fault, and `step` after a kernel's 2^56th request to a debugger.
 
-The claims are in faults.stet, and the terms that they use are in rules/. They're stated against a
-history of each fault, which only proofs keep.
+The claims are in faults.stet, and `stet prove` checks them. Those on `Kernel` and on `step` are under
+these same headings, and rules/step.stet spells out the longer ones. The claims on `Kernel` name the
+calls that may change each thing, and each of those calls has claims that say how. The terms that they
+use are in rules/. They're stated against a history of each fault, which only proofs keep.
 
 ## Where the proofs stop
 
@@ -282,6 +323,7 @@ These are only tested:
   no frames with cleanups.
 - The size of the reserved stack, which test/reserved_stack.sh measures in an optimized build.
 
+`stet test --scripts` runs the tests, and checks that this page's example prints what it shows.
 tests/ has examples, and compares random runs of three threads with a slow, plain dispatcher. The runs
 make calls out of turn, nest watchdogs, repeat frames' ids, alter requests and use ids that have been
 removed. Random voices are also timed by a bystander, and have to fare the same under a slow debugger as
@@ -298,3 +340,5 @@ On one x86-64 core, bench/main.stet takes about 75 ns for a fault that's caught 
 80 ns if it's a watchdog's. Each further frame takes about 25 ns to enter, ask and clean up, even at a
 million frames deep. On a thread with watchdogs, counting a fault or checking the deadlines looks once
 at each watchdog, and at most twice at each fault that's being dispatched, however many frames there are.
+So the total time grows with the square of the size, for a thread that has tens of thousands of
+watchdogs, or of nested faults under one.
